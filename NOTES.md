@@ -1,0 +1,16 @@
+# Notes
+
+## Open questions
+- **Is an attempt that replaces a failed one a backup?** We say yes: every attempt after a request's first is paid for from the budget, so an outage can't multiply the traffic. The price is that a request can fail with alternatives untried, and its ending then says `over_budget`.
+- **Does a success win if it's reported at or after the deadline, before the hedger has been told that the time is up?** We say no. The request ended at its deadline, so the result doesn't depend on whether the timer or the reply was handled first.
+
+## Rules that must always hold
+1. My request settles once, and nothing that's reported afterward changes the result or launches anything.
+2. The first success that I report before the deadline is the only winner.
+3. When my request settles, each attempt that's still running is canceled exactly once, and no other attempt ever is.
+4. A request that nothing answers still ends: in failure once nothing is running and nothing more can be launched, or else at its deadline. I'm never told to sleep past that.
+5. Across all my requests, at every moment, backups are at most my chosen share of the attempts launched.
+6. However long things have been quiet, a burst of backups is no larger than my cap plus what new requests earn meanwhile.
+7. My alternatives are tried in order, each at most once, and a backup isn't launched before its delay is up unless an attempt has failed.
+
+## Other rules
