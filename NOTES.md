@@ -14,3 +14,7 @@
 7. My alternatives are tried in order, each at most once, and a backup isn't launched before its delay is up unless an attempt has failed.
 
 ## Other rules
+- A call launches at most one attempt, and the delay runs from the last launch. So a late call doesn't set off several backups at once.
+- A backup that the budget refused stays due, and any later call may launch it. The hedger asks to be called when the request is twice as old, and at least 1 ms later.
+- A time that's earlier than one already given for the same request counts as that later time.
+- A request that's past its deadline at its first call launches nothing and earns no allowance. Otherwise, one with no alternatives ends as `exhausted`.

@@ -1,0 +1,88 @@
+// The race between one request's attempts: when each is launched, and how the request ends.
+// Alternatives are only positions here, so the proofs don't depend on their type.
+
+import ./budget { Budget }
+
+// The shortest wait before a backup that the budget refused is considered again.
+const min_recheck = 1ms
+
+// One try at a request. `request` is the request's id, and `index` is the position of the
+// alternative that it uses. The one at index 0 is the first attempt, and the rest are backups.
+pub type Attempt { pub readonly request: Int, pub readonly index: Size }
+
+Attempt is Equal
+
+// How a request ended.
+// - `exhausted`: every alternative was tried, and failed.
+// - `timed_out`: the deadline came first.
+pub type Ending = exhausted | timed_out
+
+// What to do once a step's launch and cancellations are carried out.
+// - `call_at`: call again at this time.
+// - `settled`: the request has just ended. Only one of a request's steps says so.
+// - `already_settled`: it had ended before this call, which changed nothing.
+pub type Next = call_at(MonotonicTime) | settled(Ending) | already_settled
+
+// What the hedger asks of its caller.
+pub data Step { launch: Attempt? = none, cancel: List<Attempt> = [], next: Next }
+
+pub type Race {
+  pub readonly id: Int,
+  pub readonly alternatives: Size,
+  pub readonly deadline: MonotonicTime,
+  pub readonly launched: Size = 0,
+  pub readonly running: List<Attempt> = [],
+  pub readonly ending: Ending? = none,
+
+  // The latest time that any call has given.
+  pub readonly now: MonotonicTime = MonotonicTime.distant_past(),
+
+  // When the first attempt was launched, and when the next one may be.
+  pub readonly started: MonotonicTime = MonotonicTime.distant_past(),
+  pub readonly due: MonotonicTime = MonotonicTime.distant_past(),
+}
+
+pub fn Race.new(id: Int, alternatives: Size, deadline: MonotonicTime) -> Race {
+  Race { id, alternatives, deadline }
+}
+
+// Brings the race up to `now`. If it launches an attempt, the next one is due `delay` later.
+pub fn Race.poll(edit self, edit budget: Budget, delay: Duration, now: MonotonicTime) -> Step {
+  if @ending is not none { return Step { next: :already_settled } }
+  @now = max(@now, now)
+  if @now >= @deadline { return @settle(:timed_out) }
+
+  launch = @launch_if_due(edit budget, delay)
+  if @running.is_empty() { return @settle(:exhausted) }
+  Step { launch, next: :call_at(@wake_time(has_just_launched: launch is not none)) }
+}
+
+fn Race.launch_if_due(edit self, edit budget: Budget, delay: Duration) -> Attempt? {
+  if @launched == @alternatives or @now < @due { return none }
+  if @launched == 0 {
+    budget.count_first_attempt()
+    @started = @now
+  } else if not budget.try_backup() {
+    return none
+  }
+
+  attempt = Attempt { request: @id, index: @launched }
+  @launched += 1
+  @running.push(attempt)
+  @due = @now + delay
+  attempt
+}
+
+fn Race.wake_time(self, has_just_launched: Bool) -> MonotonicTime {
+  if @launched == @alternatives { return @deadline }
+  if has_just_launched or @now < @due { return min(@due, @deadline) }
+
+  // The budget refused a backup. Allowance comes from other requests, so there's no telling when.
+  // Waiting until the request is twice as old keeps wakeups few when everything is running late.
+  min(@now + max(@now - @started, min_recheck), @deadline)
+}
+
+fn Race.settle(edit self, ending: Ending) -> Step {
+  @ending = ending
+  Step { cancel: replace(edit @running, []), next: :settled(ending) }
+}
