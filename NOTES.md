@@ -18,3 +18,6 @@
 - A backup that the budget refused stays due, and any later call may launch it. The hedger asks to be called when the request is twice as old, and at least 1 ms later.
 - A time that's earlier than one already given for the same request counts as that later time.
 - A request that's past its deadline at its first call launches nothing and earns no allowance. Otherwise, one with no alternatives ends as `exhausted`.
+- A failure makes the next backup due at once, even if other attempts are still running.
+- Only an attempt's first report counts, so one that has failed can't go on to win.
+- An attempt that reports at or after the deadline has ended, so it isn't canceled.

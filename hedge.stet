@@ -12,6 +12,8 @@ import ./core/race { Race }
 
 pub type Share = budget.Share
 pub type Attempt = race.Attempt
+pub type Outcome = race.Outcome
+pub type Reason = race.Reason
 pub type Ending = race.Ending
 pub type Next = race.Next
 pub type Step = race.Step
@@ -22,6 +24,15 @@ pub unique type Hedger<T: Owned> { budget: Budget, delay: Duration, opened: Int 
 
 // One request and its attempts. It's unique because a copy could settle a second time.
 pub unique type Request<T: Owned> { pub readonly alternatives: List<T>, race: Race }
+
+// An attempt was reported to a request that didn't launch it.
+pub data WrongRequest { request: Int, attempt: Attempt }
+
+WrongRequest is Shown {
+  fn text(self) -> Text {
+    "request {@request} didn't launch attempt {@attempt.index} of request {@attempt.request}"
+  }
+}
 
 // Backups will be at most `share` of all the attempts launched, and the allowance that's saved up
 // will pay for at most `burst` of them.
@@ -40,6 +51,23 @@ pub fn Hedger.open(edit self, take alternatives: List<T>, deadline: MonotonicTim
 pub fn Hedger.poll(edit self, edit request: Request<T>, now: MonotonicTime) -> Step {
   request.race.poll(edit @budget, @delay, now)
 }
+
+// Tells a request how one of its attempts ended, and the time. A reply that's late or repeated may
+// be reported too, and counts only as a `poll`. Use an attempt's answer only if the step says that
+// the request has just settled with that attempt as its winner.
+pub fn Hedger.report(
+  edit self,
+  edit request: Request<T>,
+  attempt: Attempt,
+  outcome: Outcome,
+  now: MonotonicTime,
+) -> Step fails WrongRequest {
+  if not request.race.has_launched(attempt) { fail WrongRequest { request: request.id(), attempt } }
+  request.race.report(edit @budget, @delay, attempt, outcome, now)
+}
+
+// Gives up on a request whose answer is no longer wanted. The step cancels its running attempts.
+pub fn Request.abandon(edit self) -> Step { @race.abandon() }
 
 // Returns how many attempts have been launched, including backups.
 pub fn Hedger.attempts(self) -> Int { @budget.first_attempts + @budget.backups }

@@ -16,7 +16,9 @@ fn told(step: Step) -> Text {
   for attempt in step.cancel { parts.push("cancel {attempt.index}") }
   parts.push(match step.next {
     :call_at(time) => "call at {time - at(0s)}"
-    :settled(ending) => "{ending}"
+    :settled(:won(attempt)) => "{attempt.index} won"
+    :settled(:failed(reason)) => "{reason}"
+    :settled(:timed_out) => "timed_out"
     :already_settled => "already settled"
   })
 
@@ -99,4 +101,98 @@ test "alternatives needn't be copyable" {
   var request = hedger.open([Connection { host: "a" }, Connection { host: "b" }], at(1s))
   attempt = hedger.poll(edit request, at(0ms)).launch else panic("nothing was launched")
   expect request.alternatives[attempt.index].host == "a" and attempt.request == request.id()
+}
+
+fn launched(step: Step) -> Attempt { step.launch else panic("nothing was launched") }
+
+// Polls a new request at 0, 10 and 20 ms, and returns the three attempts.
+fn launch_three(
+  edit hedger: Hedger<Text>,
+  edit request: Request<Text>,
+) -> (Attempt, Attempt, Attempt) {
+  a = launched(hedger.poll(edit request, at(0ms)))
+  b = launched(hedger.poll(edit request, at(10ms)))
+  (a, b, launched(hedger.poll(edit request, at(20ms))))
+}
+
+test "the first success wins, the rest are canceled, and later replies change nothing" {
+  var hedger = hedger_with(5), request = hedger.open(["a", "b", "c"], at(1s))
+  (a, b, c) = launch_three(edit hedger, edit request)
+  expect told(hedger.report(edit request, b, :succeeded, at(25ms))) == "cancel 0, cancel 2, 1 won"
+
+  late = hedger.report(edit request, each(a, b, c), each(Outcome.all), at(each(21ms, 25ms, 2s)))
+  expect told(late) == "already settled"
+  expect request.ending() == :won(b)
+}
+
+test "a success that comes as a backup falls due saves the backup" {
+  var hedger = hedger_with(5), request = hedger.open(["a", "b"], at(1s))
+  a = launched(hedger.poll(edit request, at(0ms)))
+  expect told(hedger.report(edit request, a, :succeeded, at(10ms))) == "0 won"
+  expect hedger.backups() == 0
+}
+
+test "an attempt that has failed isn't canceled, and can't win afterward" {
+  var hedger = hedger_with(5), request = hedger.open(["a", "b", "c"], at(1s))
+  (a, _, c) = launch_three(edit hedger, edit request)
+  expect told(hedger.report(edit request, a, :failed, at(21ms))) == "call at 1s"
+  expect told(hedger.report(edit request, a, :succeeded, at(22ms))) == "call at 1s"
+  expect told(hedger.report(edit request, c, :succeeded, at(23ms))) == "cancel 1, 2 won"
+}
+
+test "a failure launches the next alternative at once, but its duplicate doesn't" {
+  var hedger = hedger_with(5), request = hedger.open(["a", "b", "c"], at(1s))
+  a = launched(hedger.poll(edit request, at(0ms)))
+  expect told(hedger.report(edit request, a, :failed, at(2ms))) == "launch 1, call at 12ms"
+  expect told(hedger.report(edit request, a, :failed, at(3ms))) == "call at 12ms"
+}
+
+test "a request fails once every alternative has" {
+  var hedger = hedger_with(5), request = hedger.open(["a", "b", "c"], at(1s))
+  (a, b, c) = launch_three(edit hedger, edit request)
+  _ = hedger.report(edit request, c, :failed, at(30ms))
+  _ = hedger.report(edit request, a, :failed, at(31ms))
+  expect told(hedger.report(edit request, b, :failed, at(32ms))) == "exhausted"
+}
+
+test "replacing a failed attempt takes allowance too" {
+  var hedger = Hedger<Text>(10ms, share: 0.1, burst: 5), request = hedger.open(["a", "b"], at(1s))
+  a = launched(hedger.poll(edit request, at(0ms)))
+  expect told(hedger.report(edit request, a, :failed, at(2ms))) == "over_budget"
+}
+
+test "a success wins until just before the deadline" {
+  var hedger = hedger_with(5), request = hedger.open(["a"], at(1s))
+  a = launched(hedger.poll(edit request, at(0ms)))
+  expect told(hedger.report(edit request, a, :succeeded, at(1s - 1us))) == "0 won"
+}
+
+test "a reply at the deadline is too late, and its attempt needs no cancellation" {
+  var hedger = hedger_with(5), request = hedger.open(["a", "b", "c"], at(1s))
+  (_, b, _) = launch_three(edit hedger, edit request)
+  step = hedger.report(edit request, b, each(Outcome.all), at(1s))
+  expect told(step) == "cancel 0, cancel 2, timed_out"
+}
+
+test "abandoning a request cancels its attempts once" {
+  var hedger = hedger_with(5), request = hedger.open(["a", "b", "c"], at(1s))
+  (a, _, _) = launch_three(edit hedger, edit request)
+  expect told(request.abandon()) == "cancel 0, cancel 1, cancel 2, abandoned"
+  expect told(request.abandon()) == "already settled"
+  expect told(hedger.report(edit request, a, :succeeded, at(30ms))) == "already settled"
+}
+
+test "a reply to one request can't win another" {
+  var hedger = hedger_with(5)
+  var earlier = hedger.open(["a"], at(1s)), request = hedger.open(["a"], at(1s))
+  stray = launched(hedger.poll(edit earlier, at(0ms)))
+  _ = hedger.poll(edit request, at(0ms))
+  expect hedger.report(edit request, stray, :succeeded, at(1ms)) fails WrongRequest {
+    request: 2,
+    ..,
+  }
+
+  expect request.ending() is none
+  expect "{WrongRequest { request: 2, attempt: stray }}"
+    == "request 2 didn't launch attempt 0 of request 1"
 }

@@ -12,13 +12,18 @@ pub type Attempt { pub readonly request: Int, pub readonly index: Size }
 
 Attempt is Equal
 
-// How a request ended.
+pub type Outcome = succeeded | failed
+
+// Why a request failed.
 // - `exhausted`: every alternative was tried, and failed.
-// - `timed_out`: the deadline came first.
-pub type Ending = exhausted | timed_out
+// - `over_budget`: every attempt failed, and there was no allowance to try the next alternative.
+// - `abandoned`: the caller gave up on it.
+pub type Reason = exhausted | over_budget | abandoned
+
+pub type Ending = won(Attempt) | failed(Reason) | timed_out
 
 // What to do once a step's launch and cancellations are carried out.
-// - `call_at`: call again at this time.
+// - `call_at`: call again at this time, or sooner if an attempt ends.
 // - `settled`: the request has just ended. Only one of a request's steps says so.
 // - `already_settled`: it had ended before this call, which changed nothing.
 pub type Next = call_at(MonotonicTime) | settled(Ending) | already_settled
@@ -53,8 +58,44 @@ pub fn Race.poll(edit self, edit budget: Budget, delay: Duration, now: Monotonic
   if @now >= @deadline { return @settle(:timed_out) }
 
   launch = @launch_if_due(edit budget, delay)
-  if @running.is_empty() { return @settle(:exhausted) }
+  if @running.is_empty() {
+    return @settle(:failed(if @launched == @alternatives { :exhausted } else { :over_budget }))
+  }
+
   Step { launch, next: :call_at(@wake_time(has_just_launched: launch is not none)) }
+}
+
+// Takes in how an attempt ended, and then brings the race up to `now`. Only the first report of an
+// attempt counts.
+pub fn Race.report(
+  edit self,
+  edit budget: Budget,
+  delay: Duration,
+  attempt: Attempt,
+  outcome: Outcome,
+  now: MonotonicTime,
+) -> Step {
+  if @running.find(attempt) is some(position) {
+    @running.remove(position)
+    @now = max(@now, now)
+    match outcome {
+      :succeeded => if @now < @deadline { return @settle(:won(attempt)) }
+
+      // There's no reason to wait out the delay for an attempt that has failed.
+      :failed => @due = @now
+    }
+  }
+
+  @poll(edit budget, delay, now)
+}
+
+pub fn Race.abandon(edit self) -> Step {
+  if @ending is not none { return Step { next: :already_settled } }
+  @settle(:failed(:abandoned))
+}
+
+pub fn Race.has_launched(self, attempt: Attempt) -> Bool {
+  attempt.request == @id and attempt.index < @launched
 }
 
 fn Race.launch_if_due(edit self, edit budget: Budget, delay: Duration) -> Attempt? {
