@@ -8,9 +8,16 @@
 pub module
 
 import ./core/budget { Budget }
+import ./core/delay as delays { Pacer }
+import ./core/latencies
 import ./core/race { Race }
 
 pub type Share = budget.Share
+pub type Wait = latencies.Wait
+pub type Percentile = latencies.Percentile
+pub type SampleCount = latencies.SampleCount
+pub type Adaptive = delays.Adaptive
+pub type Delay = delays.Delay
 pub type Attempt = race.Attempt
 pub type Outcome = race.Outcome
 pub type Reason = race.Reason
@@ -18,9 +25,9 @@ pub type Ending = race.Ending
 pub type Next = race.Next
 pub type Step = race.Step
 
-// Holds the budget that its requests share. T is the type of an alternative, such as an address.
-// It's unique because a copy would spend the same allowance again.
-pub unique type Hedger<T: Owned> { budget: Budget, delay: Duration, opened: Int = 0 }
+// Holds the budget and the latencies that its requests share. T is the type of an alternative, such
+// as an address. It's unique because a copy would spend the same allowance again.
+pub unique type Hedger<T: Owned> { budget: Budget, pacer: Pacer, opened: Int = 0 }
 
 // One request and its attempts. It's unique because a copy could settle a second time.
 pub unique type Request<T: Owned> { pub readonly alternatives: List<T>, race: Race }
@@ -36,8 +43,8 @@ WrongRequest is Shown {
 
 // Backups will be at most `share` of all the attempts launched, and the allowance that's saved up
 // will pay for at most `burst` of them.
-pub fn Hedger.new(delay: Duration, share: Share, burst: u32) -> Hedger<T> {
-  Hedger { budget: Budget(share, burst), delay }
+pub fn Hedger.new(delay: Delay, share: Share, burst: u32) -> Hedger<T> {
+  Hedger { budget: Budget(share, burst), pacer: Pacer(delay) }
 }
 
 // Makes a request that tries the alternatives in order. Its first `poll` launches the first one.
@@ -49,7 +56,9 @@ pub fn Hedger.open(edit self, take alternatives: List<T>, deadline: MonotonicTim
 // Tells a request the time. Call it once the request is open, and then whenever a step says to.
 // Extra calls do no harm.
 pub fn Hedger.poll(edit self, edit request: Request<T>, now: MonotonicTime) -> Step {
-  request.race.poll(edit @budget, @delay, now)
+  step = request.race.poll(edit @budget, @delay(), now)
+  @learn(request.race, step)
+  step
 }
 
 // Tells a request how one of its attempts ended, and the time. A reply that's late or repeated may
@@ -63,11 +72,21 @@ pub fn Hedger.report(
   now: MonotonicTime,
 ) -> Step fails WrongRequest {
   if not request.race.has_launched(attempt) { fail WrongRequest { request: request.id(), attempt } }
-  request.race.report(edit @budget, @delay, attempt, outcome, now)
+  step = request.race.report(edit @budget, @delay(), attempt, outcome, now)
+  @learn(request.race, step)
+  step
+}
+
+// A request gives at most one sample, in the step that settles it.
+fn Hedger.learn(edit self, race: Race, step: Step) {
+  if step.next is :settled(_) and race.first_latency() is some(latency) { @pacer.record(latency) }
 }
 
 // Gives up on a request whose answer is no longer wanted. The step cancels its running attempts.
 pub fn Request.abandon(edit self) -> Step { @race.abandon() }
+
+// Returns how long an attempt that's launched now will have before a backup is due.
+pub fn Hedger.delay(self) -> Wait { @pacer.delay() }
 
 // Returns how many attempts have been launched, including backups.
 pub fn Hedger.attempts(self) -> Int { @budget.first_attempts + @budget.backups }

@@ -2,7 +2,7 @@ fn at(elapsed: Duration) -> MonotonicTime { MonotonicTime.distant_past() + 1000h
 
 // A hedger that waits 10 ms, and has saved up that many backups. Each new request earns one more.
 fn hedger_with(saved: Int, delay: Duration = 10ms) -> Hedger<Text> {
-  var hedger = Hedger<Text>(delay, share: 0.5, burst: 100)
+  var hedger = Hedger<Text>(:fixed(delay), share: 0.5, burst: 100)
   for _ in 0..saved { hedger.earn_a_backup() }
   hedger
 }
@@ -97,7 +97,7 @@ test "a request needs no deadline, and a huge delay doesn't overflow" {
 unique type Connection { host: Text }
 
 test "alternatives needn't be copyable" {
-  var hedger = Hedger<Connection>(10ms, share: 0.1, burst: 1)
+  var hedger = Hedger<Connection>(:fixed(10ms), share: 0.1, burst: 1)
   var request = hedger.open([Connection { host: "a" }, Connection { host: "b" }], at(1s))
   attempt = hedger.poll(edit request, at(0ms)).launch else panic("nothing was launched")
   expect request.alternatives[attempt.index].host == "a" and attempt.request == request.id()
@@ -156,7 +156,8 @@ test "a request fails once every alternative has" {
 }
 
 test "replacing a failed attempt takes allowance too" {
-  var hedger = Hedger<Text>(10ms, share: 0.1, burst: 5), request = hedger.open(["a", "b"], at(1s))
+  var hedger = Hedger<Text>(:fixed(10ms), share: 0.1, burst: 5)
+  var request = hedger.open(["a", "b"], at(1s))
   a = launched(hedger.poll(edit request, at(0ms)))
   expect told(hedger.report(edit request, a, :failed, at(2ms))) == "over_budget"
 }

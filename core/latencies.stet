@@ -1,5 +1,7 @@
 // Exact percentiles of the most recent latencies.
 
+pub type Wait = Duration where it >= 0s
+
 // Such as 95 or 99.9.
 pub type Percentile = Decimal(3) where 0 < it <= 100
 
@@ -11,14 +13,14 @@ pub type SampleCount = u32 where it >= 1
 // `recent` has the oldest sample first, and `ascending` has the same samples in order of length.
 pub type Latencies {
   pub readonly window: SampleCount,
-  pub readonly recent: Deque<Duration> = Deque(),
-  ascending: List<Duration> = [],
+  pub readonly recent: Deque<Wait> = Deque(),
+  ascending: List<Wait> = [],
 }
 
 pub fn Latencies.new(window: SampleCount) -> Latencies { Latencies { window } }
 
 // Adds a sample, and forgets the oldest one if the window is full.
-pub fn Latencies.record(edit self, latency: Duration) {
+pub fn Latencies.record(edit self, latency: Wait) {
   if @recent.size == @window and @recent.pop_front() is some(oldest) {
     @ascending.remove(@ascending.partition_point(sample => sample < oldest))
   }
@@ -29,7 +31,7 @@ pub fn Latencies.record(edit self, latency: Duration) {
 
 // Returns the shortest sample that at least that percentage of the samples don't exceed (the
 // "nearest rank"), or none if there are no samples.
-pub fn Latencies.at(self, percentile: Percentile) -> Duration? {
+pub fn Latencies.at(self, percentile: Percentile) -> Wait? {
   if @ascending.is_empty() { return none }
   rank = (percentile.units * @ascending.size).ceil_div(hundred)
   @ascending[rank - 1]

@@ -2,6 +2,7 @@
 // Alternatives are only positions here, so the proofs don't depend on their type.
 
 import ./budget { Budget }
+import ./latencies { Wait }
 
 // The shortest wait before a backup that the budget refused is considered again.
 const min_recheck = 1ms
@@ -38,6 +39,7 @@ pub type Race {
   pub readonly launched: Size = 0,
   pub readonly running: List<Attempt> = [],
   pub readonly ending: Ending? = none,
+  pub readonly has_first_failed: Bool = false,
 
   // The latest time that any call has given.
   pub readonly now: MonotonicTime = MonotonicTime.distant_past(),
@@ -52,7 +54,7 @@ pub fn Race.new(id: Int, alternatives: Size, deadline: MonotonicTime) -> Race {
 }
 
 // Brings the race up to `now`. If it launches an attempt, the next one is due `delay` later.
-pub fn Race.poll(edit self, edit budget: Budget, delay: Duration, now: MonotonicTime) -> Step {
+pub fn Race.poll(edit self, edit budget: Budget, delay: Wait, now: MonotonicTime) -> Step {
   if @ending is not none { return Step { next: :already_settled } }
   @now = max(@now, now)
   if @now >= @deadline { return @settle(:timed_out) }
@@ -70,7 +72,7 @@ pub fn Race.poll(edit self, edit budget: Budget, delay: Duration, now: Monotonic
 pub fn Race.report(
   edit self,
   edit budget: Budget,
-  delay: Duration,
+  delay: Wait,
   attempt: Attempt,
   outcome: Outcome,
   now: MonotonicTime,
@@ -82,7 +84,10 @@ pub fn Race.report(
       :succeeded => if @now < @deadline { return @settle(:won(attempt)) }
 
       // There's no reason to wait out the delay for an attempt that has failed.
-      :failed => @due = @now
+      :failed => {
+        @due = @now
+        if attempt.index == 0 { @has_first_failed = true }
+      }
     }
   }
 
@@ -98,7 +103,17 @@ pub fn Race.has_launched(self, attempt: Attempt) -> Bool {
   attempt.request == @id and attempt.index < @launched
 }
 
-fn Race.launch_if_due(edit self, edit budget: Budget, delay: Duration) -> Attempt? {
+// Returns how long the first attempt ran, unless it failed or was never launched.
+//
+// If a backup won or the deadline came, the true latency is longer, but this still ranks the
+// attempt among the slow ones. Timing only the winners would leave those out, and drag the
+// percentile down until healthy requests were hedged. A quick failure would do the same.
+pub fn Race.first_latency(self) -> Wait? {
+  if @launched == 0 or @has_first_failed { return none }
+  min(@now, @deadline) - @started
+}
+
+fn Race.launch_if_due(edit self, edit budget: Budget, delay: Wait) -> Attempt? {
   if @launched == @alternatives or @now < @due { return none }
   if @launched == 0 {
     budget.count_first_attempt()

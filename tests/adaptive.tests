@@ -1,0 +1,110 @@
+// How the delay follows latencies, as a user of the package sees it.
+
+import hedge { Adaptive, Hedger, Outcome }
+import random
+
+const start = MonotonicTime.distant_past() + 1h
+
+fn adaptive(options: Adaptive) -> Hedger<Int> {
+  Hedger<Int>(:adaptive(options), share: 0.5, burst: 10)
+}
+
+// A hedger whose delay is the latest sample.
+fn echo() -> Hedger<Int> {
+  adaptive(Adaptive { percentile: 50, max_delay: 5s, window: 1 })
+}
+
+// Runs a request that has one alternative and a deadline of 1 s.
+fn reply_after(edit hedger: Hedger<Int>, latency: Duration, outcome: Outcome = :succeeded) {
+  var request = hedger.open([0], start + 1s)
+  attempt = hedger.poll(edit request, start).launch else panic("nothing was launched")
+
+  // The duplicate mustn't give a second sample.
+  for _ in 0..2 {
+    _ = hedger.report(edit request, attempt, outcome, start + latency)
+  }
+}
+
+// Runs a request whose first attempt would take `first`, and whose backup would take `second`.
+// Returns whether an attempt won before the deadline of 1 s.
+fn run_hedged(edit hedger: Hedger<Int>, first: Duration, second: Duration) -> Bool {
+  var request = hedger.open([0, 1], start + 1s)
+  step = hedger.poll(edit request, start)
+  var winner = step.launch else panic("nothing was launched"), finish = start + first
+  if step.next is :call_at(due)
+      and due < finish
+      and hedger.poll(edit request, due).launch is some(backup)
+      and due + second < finish {
+    winner = backup
+    finish = due + second
+  }
+
+  hedger.report(edit request, winner, :succeeded, finish).next == :settled(:won(winner))
+}
+
+test "the delay is the maximum until there are enough samples, and then their percentile" {
+  var hedger = adaptive(Adaptive { percentile: 50, max_delay: 80ms, min_samples: 3 })
+  for latency in [30ms, 10ms, 20ms] {
+    expect hedger.delay() == 80ms
+    reply_after(edit hedger, latency)
+  }
+
+  var request = hedger.open([0, 1], start + 1s)
+  expect hedger.poll(edit request, start).next == :call_at(start + 20ms)
+}
+
+test "a fixed delay learns nothing" {
+  var hedger = Hedger<Int>(:fixed(7ms), share: 0.5, burst: 10)
+  for _ in 0..50 { reply_after(edit hedger, 100ms) }
+  expect hedger.delay() == 7ms
+}
+
+test "a first attempt that loses counts for as long as it ran" {
+  var hedger = echo()
+  reply_after(edit hedger, 10ms)
+  expect run_hedged(edit hedger, first: 500ms, second: 3ms)
+  expect hedger.delay() == 13ms
+}
+
+test "a first attempt that times out counts up to the deadline" {
+  var hedger = echo(), request = hedger.open([0], start + 2s)
+  reply_after(edit hedger, 3s)
+  expect hedger.delay() == 1s
+
+  _ = hedger.poll(edit request, start)
+  _ = hedger.poll(edit request, start + 4s)
+  expect hedger.delay() == 2s
+}
+
+test "a request that fails, is abandoned or launches nothing gives no sample" {
+  var hedger = echo()
+  reply_after(edit hedger, 1ms, :failed)
+
+  var abandoned = hedger.open([0], start + 1s), expired = hedger.open([0], start)
+  _ = hedger.poll(edit abandoned, start)
+  _ = abandoned.abandon()
+  _ = hedger.poll(edit abandoned, start + 1ms)
+  _ = hedger.poll(edit expired, start)
+  expect hedger.delay() == 5s
+}
+
+test "hedging doesn't skew the percentile, which follows latencies up and down" {
+  var hedger = adaptive(Adaptive { percentile: 90, max_delay: 1s }), rng = random.new(1)
+  for longest in [100, 400, 20] {
+    for _ in 0..20_000 {
+      _ = run_hedged(edit hedger, rng.below(longest * 1000) * 1us, rng.below(longest * 1000) * 1us)
+    }
+
+    // Latencies are uniform, so the true answer is 90% of the longest.
+    expect longest * 870us <= hedger.delay() <= longest * 930us
+  }
+}
+
+test "backups go on rescuing requests when a replica stops answering" {
+  var hedger = adaptive(Adaptive { percentile: 95, max_delay: 50ms, window: 20 })
+  for n in 0..2000 {
+    expect run_hedged(edit hedger, first: if n % 3 == 0 { 1h } else { 5ms }, second: 5ms)
+  }
+
+  expect hedger.delay() == 50ms
+}
