@@ -11,6 +11,7 @@ import ./core/budget { Budget }
 import ./core/delay as delays { Pacer }
 import ./core/latencies
 import ./core/race { Race }
+import ./core/rules
 
 pub type Share = budget.Share
 pub type Wait = latencies.Wait
@@ -31,6 +32,8 @@ pub unique type Hedger<T: Owned> { budget: Budget, pacer: Pacer, opened: Int = 0
 
 // One request and its attempts. It's unique because a copy could settle a second time.
 pub unique type Request<T: Owned> { pub readonly alternatives: List<T>, race: Race }
+  // Between calls, a request that's under way always has an attempt running.
+  claim if @race.ending is none and @race.launched > 0 { not @race.running.is_empty() }
 
 // An attempt was reported to a request that didn't launch it.
 pub data WrongRequest { request: Int, attempt: Attempt }
@@ -49,6 +52,12 @@ pub fn Hedger.new(delay: Delay, share: Share, burst: u32) -> Hedger<T> {
 
 // Makes a request that tries the alternatives in order. Its first `poll` launches the first one.
 pub fn Hedger.open(edit self, take alternatives: List<T>, deadline: MonotonicTime) -> Request<T> {
+  claim result.id() == @opened and @opened == old @opened + 1
+  claim result.race.launched == 0 and result.ending() is none
+  claim result.race.alternatives == (old alternatives).size and result.race.deadline == deadline
+  claim identical(result.alternatives, old alternatives)
+  claim identical(@budget, old @budget)
+
   @opened += 1
   Request { race: Race(@opened, alternatives.size, deadline), alternatives }
 }
@@ -56,6 +65,22 @@ pub fn Hedger.open(edit self, take alternatives: List<T>, deadline: MonotonicTim
 // Tells a request the time. Call it once the request is open, and then whenever a step says to.
 // Extra calls do no harm.
 pub fn Hedger.poll(edit self, edit request: Request<T>, now: MonotonicTime) -> Step {
+  spec before = old request.race
+
+  claim rules.settles_once(before, request.race, result)
+  claim result.next is not :settled(:won(_))
+  claim rules.cancels_the_rest(before, request.race, result, reported: none)
+  claim rules.ends_in_time(before, request.race, @budget, result, now)
+  claim rules.launches_in_order(before, request.race, result)
+  claim rules.launches_when_due(
+    before,
+    request.race,
+    old @budget,
+    result,
+    old @delay(),
+    has_failed: false,
+  )
+
   step = request.race.poll(edit @budget, @delay(), now)
   @learn(request.race, step)
   step
@@ -71,6 +96,30 @@ pub fn Hedger.report(
   outcome: Outcome,
   now: MonotonicTime,
 ) -> Step fails WrongRequest {
+  spec before = old request.race
+  spec is_news = before.running.has(attempt)
+
+  claim fails == (attempt.request != before.id or attempt.index >= before.launched)
+  claim if fails {
+    identical(self, old self) and identical(request, old request)
+  }
+
+  claim if succeeds {
+    rules.settles_once(before, request.race, result)
+      and rules.first_success_wins(before, result, attempt, outcome, now)
+      and rules.cancels_the_rest(before, request.race, result, reported: attempt)
+      and rules.ends_in_time(before, request.race, @budget, result, now)
+      and rules.launches_in_order(before, request.race, result)
+      and rules.launches_when_due(
+        before,
+        request.race,
+        old @budget,
+        result,
+        old @delay(),
+        has_failed: is_news and outcome == :failed,
+      )
+  }
+
   if not request.race.has_launched(attempt) { fail WrongRequest { request: request.id(), attempt } }
   step = request.race.report(edit @budget, @delay(), attempt, outcome, now)
   @learn(request.race, step)
@@ -83,7 +132,14 @@ fn Hedger.learn(edit self, race: Race, step: Step) {
 }
 
 // Gives up on a request whose answer is no longer wanted. The step cancels its running attempts.
-pub fn Request.abandon(edit self) -> Step { @race.abandon() }
+pub fn Request.abandon(edit self) -> Step {
+  claim rules.settles_once(old @race, @race, result)
+  claim rules.cancels_the_rest(old @race, @race, result, reported: none)
+  claim rules.launches_in_order(old @race, @race, result) and result.launch is none
+  claim result.next is :settled(:failed(:abandoned)) | :already_settled
+
+  @race.abandon()
+}
 
 // Returns how long an attempt that's launched now will have before a backup is due.
 pub fn Hedger.delay(self) -> Wait { @pacer.delay() }

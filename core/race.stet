@@ -48,6 +48,13 @@ pub type Race {
   pub readonly started: MonotonicTime = MonotonicTime.distant_past(),
   pub readonly due: MonotonicTime = MonotonicTime.distant_past(),
 }
+  claim @launched <= @alternatives
+  claim every attempt in @running { attempt.request == @id and attempt.index < @launched }
+  claim every i in 0..@running.size {
+    every j in 0..i { @running[j].index < @running[i].index }
+  }
+  claim if @ending is not none { @running.is_empty() }
+  claim if @launched == 0 { @due <= @now } else { @started <= @now and @started < @deadline }
 
 pub fn Race.new(id: Int, alternatives: Size, deadline: MonotonicTime) -> Race {
   Race { id, alternatives, deadline }
@@ -114,6 +121,8 @@ pub fn Race.first_latency(self) -> Wait? {
 }
 
 fn Race.launch_if_due(edit self, edit budget: Budget, delay: Wait) -> Attempt? {
+  proved require @ending is none and @now < @deadline
+
   if @launched == @alternatives or @now < @due { return none }
   if @launched == 0 {
     budget.count_first_attempt()

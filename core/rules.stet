@@ -1,0 +1,110 @@
+// The rules that the hedger's calls claim to keep. Each compares a request before and after one
+// call with the step that the call returned. None of this is compiled.
+
+import ./budget { Budget }
+import ./latencies { Wait }
+import ./race { Attempt, Outcome, Race, Step }
+
+// An ending is announced by the step that makes it, and after that nothing changes.
+pub spec fn settles_once(before: Race, after: Race, step: Step) -> Bool {
+  match step.next {
+    :call_at(_) => before.ending is none and after.ending is none
+    :settled(ending) => before.ending is none and after.ending == ending and step.launch is none
+    :already_settled => before.ending is not none
+      and identical(after, before)
+      and step.launch is none
+      and step.cancel.is_empty()
+  }
+}
+
+// An attempt wins exactly when it's running, and reports a success before the deadline.
+pub spec fn first_success_wins(
+  before: Race,
+  step: Step,
+  attempt: Attempt,
+  outcome: Outcome,
+  now: MonotonicTime,
+) -> Bool {
+  if outcome == :succeeded
+      and before.running.has(attempt)
+      and max(before.now, now) < before.deadline {
+    step.next == :settled(:won(attempt))
+  } else {
+    step.next is not :settled(:won(_))
+  }
+}
+
+// An attempt runs from its launch until it's reported or canceled. Only the step that settles the
+// request cancels any, and it cancels all that are left, once each.
+pub spec fn cancels_the_rest(before: Race, after: Race, step: Step, reported: Attempt?) -> Bool {
+  left = if step.next is :settled(_) { step.cancel } else { after.running }
+  (if step.next is :settled(_) { after.running.is_empty() } else { step.cancel.is_empty() })
+    and (every attempt: Attempt {
+      left.has(attempt)
+        == (step.launch == attempt or (before.running.has(attempt) and reported != attempt))
+    })
+    and every i in 0..left.size {
+      every j in 0..i { left[i] != left[j] }
+    }
+}
+
+// A request waits only while an attempt is running, and never past its deadline. It fails only when
+// nothing is running and nothing more can be launched.
+pub spec fn ends_in_time(
+  before: Race,
+  after: Race,
+  budget: Budget,
+  step: Step,
+  now: MonotonicTime,
+) -> Bool {
+  if before.ending is not none { return true }
+  after.now == max(before.now, now)
+    and after.deadline == before.deadline
+    and (step.next is :settled(:timed_out)) == (after.now >= after.deadline)
+    and match step.next {
+      // Calling again at once is only asked for after a launch, so the caller never spins.
+      :call_at(time) => not after.running.is_empty()
+        and after.now <= time <= after.deadline
+        and (time > after.now or step.launch is not none)
+      :settled(:failed(reason)) => step.cancel.is_empty() and match reason {
+        :exhausted => after.launched == after.alternatives
+        :over_budget => after.launched < after.alternatives and budget.allowance() == 0
+        :abandoned => false
+      }
+      else => true
+    }
+}
+
+pub spec fn launches_in_order(before: Race, after: Race, step: Step) -> Bool {
+  after.id == before.id
+    and after.alternatives == before.alternatives
+    and if step.launch is some(attempt) {
+      attempt.request == before.id
+        and attempt.index == before.launched
+        and attempt.index < before.alternatives
+        and after.launched == before.launched + 1
+    } else {
+      after.launched == before.launched
+    }
+}
+
+// An attempt is due a delay after the last launch, or once one has failed. It's launched exactly
+// when it's due and allowed, and until then the caller is told to call when it falls due.
+pub spec fn launches_when_due(
+  before: Race,
+  after: Race,
+  budget: Budget,
+  step: Step,
+  delay: Wait,
+  has_failed: Bool,
+) -> Bool {
+  :call_at(time) = step.next else return true
+  due = if has_failed { after.now } else { before.due }
+  is_allowed = before.launched == 0 or budget.allowance() > 0
+  (step.launch is not none)
+      == (before.launched < before.alternatives and due <= after.now and is_allowed)
+    and after.due == (if step.launch is none { due } else { after.now + delay })
+    and if after.launched < after.alternatives and after.now < after.due {
+      time == min(after.due, after.deadline)
+    }
+}
