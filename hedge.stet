@@ -28,7 +28,7 @@ pub type Step = race.Step
 
 // Holds the budget and the latencies that its requests share. T is the type of an alternative, such
 // as an address. It's unique because a copy would spend the same allowance again.
-pub unique type Hedger<T: Owned> { budget: Budget, pacer: Pacer, opened: Int = 0 }
+pub unique type Hedger<T: Owned> { internal budget: Budget, pacer: Pacer, opened: Int = 0 }
 
 // One request and its attempts. It's unique because a copy could settle a second time.
 pub unique type Request<T: Owned> { pub readonly alternatives: List<T>, race: Race }
@@ -47,6 +47,8 @@ WrongRequest is Shown {
 // Backups will be at most `share` of all the attempts launched, and the allowance that's saved up
 // will pay for at most `burst` of them.
 pub fn Hedger.new(delay: Delay, share: Share, burst: u32) -> Hedger<T> {
+  claim result.budget.share == share and result.budget.burst == burst and result.budget.credit == 0
+
   Hedger { budget: Budget(share, burst), pacer: Pacer(delay) }
 }
 
@@ -72,6 +74,7 @@ pub fn Hedger.poll(edit self, edit request: Request<T>, now: MonotonicTime) -> S
   claim rules.cancels_the_rest(before, request.race, result, reported: none)
   claim rules.ends_in_time(before, request.race, @budget, result, now)
   claim rules.launches_in_order(before, request.race, result)
+  claim rules.pays_for_launch(old @budget, @budget, result)
   claim rules.launches_when_due(
     before,
     request.race,
@@ -110,6 +113,7 @@ pub fn Hedger.report(
       and rules.cancels_the_rest(before, request.race, result, reported: attempt)
       and rules.ends_in_time(before, request.race, @budget, result, now)
       and rules.launches_in_order(before, request.race, result)
+      and rules.pays_for_launch(old @budget, @budget, result)
       and rules.launches_when_due(
         before,
         request.race,

@@ -1,7 +1,7 @@
 // The rules that the hedger's calls claim to keep. Each compares a request before and after one
 // call with the step that the call returned. None of this is compiled.
 
-import ./budget { Budget }
+import ./budget { Budget, whole }
 import ./latencies { Wait }
 import ./race { Attempt, Outcome, Race, Step }
 
@@ -106,5 +106,23 @@ pub spec fn launches_when_due(
     and after.due == (if step.launch is none { due } else { after.now + delay })
     and if after.launched < after.alternatives and after.now < after.due {
       time == min(after.due, after.deadline)
+    }
+}
+
+// The budget counts exactly what's launched. A backup is paid for in full, and a first attempt
+// earns its share unless that would take the allowance past the burst.
+pub spec fn pays_for_launch(before: Budget, after: Budget, step: Step) -> Bool {
+  attempt = step.launch else return identical(after, before)
+  earned = before.credit + before.share.units
+  after.share == before.share
+    and after.burst == before.burst
+    and if attempt.index == 0 {
+      after.first_attempts == before.first_attempts + 1
+        and after.backups == before.backups
+        and after.credit == min(earned, (before.burst + 1) * (whole - before.share.units) - 1)
+    } else {
+      after.first_attempts == before.first_attempts
+        and after.backups == before.backups + 1
+        and after.credit == earned - whole
     }
 }

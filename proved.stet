@@ -1,0 +1,71 @@
+// Laws about any sequence of calls, on any number of requests. They count the launches that the
+// caller is told to make, so they don't rely on the hedger's own totals. Users can't import this.
+
+import ./hedge { Attempt, Delay, Hedger, Outcome, Request, Share }
+
+// A Share of 1, in its units.
+const whole = 1_000_000
+
+// A Size picks one of the requests.
+pub type Call =
+  | open(List<Int>, MonotonicTime)
+  | poll(Size, MonotonicTime)
+  | report(Size, Attempt, Outcome, MonotonicTime)
+  | abandon(Size)
+
+pub data Launches { first_attempts: Int = 0, backups: Int = 0 }
+
+// From the day that a hedger is made, backups never exceed the share of all attempts.
+pub fn whole_life(delay: Delay, share: Share, burst: u32, calls: [Call]) -> Launches {
+  claim result.backups * whole <= share.units * (result.first_attempts + result.backups)
+
+  var hedger = Hedger<Int>(delay, share, burst), requests = List<Request<Int>>()
+  any_stretch(edit hedger, edit requests, calls)
+}
+
+// Whatever happened before, the backups in a stretch of calls exceed what its first attempts earned
+// by less than `burst + 1`. So with no new requests, there are at most `burst`.
+pub fn any_stretch(
+  edit hedger: Hedger<Int>,
+  edit requests: List<Request<Int>>,
+  calls: [Call],
+) -> Launches {
+  spec before = old hedger.budget
+  spec earning = before.share.units
+  spec cost = whole - earning
+
+  claim result.backups * cost < (before.burst + 1) * cost + result.first_attempts * earning
+  claim if result.first_attempts == 0 { result.backups <= before.burst }
+  claim result.backups * cost <= before.credit + result.first_attempts * earning
+
+  var launches = Launches {}
+  for call in calls {
+    invariant hedger.budget.share == before.share
+    invariant launches.backups * cost + hedger.budget.credit
+      <= before.credit + launches.first_attempts * earning
+
+    step = match call {
+      :open(alternatives, deadline) => {
+        requests.push(hedger.open(alternatives, deadline))
+        continue
+      }
+      :poll(which, now) => {
+        edit request = requests.get(which) else continue
+        hedger.poll(edit request, now)
+      }
+      :report(which, attempt, outcome, now) => {
+        edit request = requests.get(which) else continue
+        hedger.report(edit request, attempt, outcome, now) catch _ { continue }
+      }
+      :abandon(which) => {
+        edit request = requests.get(which) else continue
+        request.abandon()
+      }
+    }
+
+    attempt = step.launch else continue
+    if attempt.index == 0 { launches.first_attempts += 1 } else { launches.backups += 1 }
+  }
+
+  launches
+}
