@@ -7,6 +7,9 @@
 
 pub module
 
+// A hedger is often shared, where a panic would end the whole program.
+must only panic explicitly
+
 import ./core/budget { Budget }
 import ./core/delay as delays { Pacer }
 import ./core/latencies

@@ -13,12 +13,10 @@ pub const whole = 1_000_000
 pub type Budget {
   pub readonly share: Share,
   pub readonly burst: u32,
-  pub readonly first_attempts: Int = 0,
-  pub readonly backups: Int = 0,
+  pub readonly first_attempts: Size = 0,
+  pub readonly backups: Size = 0,
   pub readonly credit: Size = 0,
 }
-  claim @first_attempts >= 0 and @backups >= 0
-
   // All credit, whether it's spent or saved, was earned.
   claim @backups * (whole - @share.units) + @credit <= @first_attempts * @share.units
 

@@ -16,11 +16,20 @@ pub type Latencies {
   pub readonly recent: Deque<Wait> = Deque(),
   ascending: List<Wait> = [],
 }
+  claim @recent.size <= @window and @ascending.size == @recent.size
+  claim is_permutation(@ascending, @recent.items())
+  claim every i in 0..@ascending.size {
+    every j in 0..i { @ascending[j] <= @ascending[i] }
+  }
 
 pub fn Latencies.new(window: SampleCount) -> Latencies { Latencies { window } }
 
 // Adds a sample, and forgets the oldest one if the window is full.
 pub fn Latencies.record(edit self, latency: Wait) {
+  spec all = old @recent.items() + [latency]
+
+  claim @recent.items() == all[max(0, all.size - @window)..]
+
   if @recent.size == @window and @recent.pop_front() is some(oldest) {
     @ascending.remove(@ascending.partition_point(sample => sample < oldest))
   }
@@ -32,6 +41,13 @@ pub fn Latencies.record(edit self, latency: Wait) {
 // Returns the shortest sample that at least that percentage of the samples don't exceed (the
 // "nearest rank"), or none if there are no samples.
 pub fn Latencies.at(self, percentile: Percentile) -> Wait? {
+  claim (result is none) == @recent.is_empty()
+  claim if result is some(latency) {
+    @recent.items().count(sample => sample <= latency) * hundred >= percentile.units * @recent.size
+      and @recent.items().count(sample => sample < latency) * hundred
+        < percentile.units * @recent.size
+  }
+
   if @ascending.is_empty() { return none }
   rank = (percentile.units * @ascending.size).ceil_div(hundred)
   @ascending[rank - 1]
