@@ -197,3 +197,11 @@ test "a reply to one request can't win another" {
   expect "{WrongRequest { request: 2, attempt: stray }}"
     == "request 2 didn't launch attempt 0 of request 1"
 }
+
+test "an ending can be printed" {
+  var hedger = hedger_with(0), request = hedger.open(["a"], at(1s))
+  a = launched(hedger.poll(edit request, at(0ms)))
+  expect "{Ending.won(a)}" == "attempt 0 won"
+  expect "{Ending.failed(:exhausted)}" == "every alternative failed"
+  expect "{Ending.timed_out}" == "the deadline passed"
+}

@@ -23,6 +23,18 @@ pub type Reason = exhausted | over_budget | abandoned
 
 pub type Ending = won(Attempt) | failed(Reason) | timed_out
 
+Ending is Shown {
+  fn text(self) -> Text {
+    match self {
+      :won(attempt) => "attempt {attempt.index} won"
+      :failed(:exhausted) => "every alternative failed"
+      :failed(:over_budget) => "every attempt failed, and the budget allowed no more"
+      :failed(:abandoned) => "the request was abandoned"
+      :timed_out => "the deadline passed"
+    }
+  }
+}
+
 // What to do once a step's launch and cancellations are carried out.
 // - `call_at`: call again at this time, or sooner if an attempt ends.
 // - `settled`: the request has just ended. Only one of a request's steps says so.

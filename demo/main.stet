@@ -1,0 +1,124 @@
+// Reads from three pretend replicas, first without backups and then with them, and prints how long
+// the reads took. To hedge calls of your own, copy `hedged_read` and its helpers, and replace
+// Replicas.
+
+import hedge { Adaptive, Attempt, Ending, Hedger, Share }
+import queue { Queue }
+import tasks
+
+const clients = 100
+const reads_per_client = 30
+const hosts: List<Text> = ["east", "west", "north"]
+
+// Every task uses the same hedger, and so the same budget. Across cores, make it a `locked port`.
+shared port Hedging = Hedger<Text> { open, poll, report, attempts, backups, delay }
+
+port Replicas {
+  read(host: Str, key: Str) within 5s -> value(Text) | down
+}
+
+data Job { attempt: Attempt, host: Text }
+data Reply { attempt: Attempt, value: Text? }
+data ReadFailed { ending: Ending }
+
+ReadFailed is Shown {
+  fn text(self) -> Text { "no value was read: {@ending}" }
+}
+
+// Returns the first value that a replica gives. Each attempt runs in a task of its own.
+fn hedged_read(replicas: [Text], key: Str, timeout: Duration) -> Text {
+  Queue<Job>.new(replicas.size)
+    .with_handle(jobs => Queue<Reply>.new(replicas.size).with_handle(replies => {
+      // Only the step that settles a request cancels anything, and it cancels all that's running.
+      // So it's enough to cancel the workers when `drive` returns.
+      tasks.cancel_when(
+        () => drive(
+          replicas,
+          timeout,
+          job => { _ = queue.put(jobs, job) },
+          () => queue.pop(replies),
+        ),
+        () => tasks.workers(
+          () => queue.pop(jobs),
+          job => { _ = queue.put(replies, run(job, key)) },
+        ),
+      )
+    }))
+}
+
+fn run(job: Job, key: Str) -> Reply {
+  value = if Replicas.read(job.host, key) is :value(text) { some(text) } else { none }
+  Reply { attempt: job.attempt, value }
+}
+
+// Does what the hedger says until the request settles.
+fn drive(
+  replicas: [Text],
+  timeout: Duration,
+  launch: fn(take Job),
+  next_reply: fn() -> tasks.Next<Reply>,
+) -> Text {
+  var request = Hedging.open(replicas, Clock.monotonic() + timeout)
+  var step = Hedging.poll(edit request, Clock.monotonic())
+  loop {
+    if step.launch is some(attempt) {
+      launch(Job { attempt, host: request.alternatives[attempt.index] })
+    }
+
+    wake = match step.next {
+      :call_at(time) => time
+      :settled(ending) => fail ReadFailed { ending }
+      :already_settled => panic("the loop ends when the request settles")
+    }
+
+    if tasks.limit_waits(wake - Clock.monotonic(), next_reply) is :ok(reply) {
+      outcome: hedge.Outcome = if reply.value is none { :failed } else { :succeeded }
+      step = Hedging.report(edit request, reply.attempt, outcome, Clock.monotonic()) catch e {
+        panic("{e}")
+      }
+
+      if step.next is :settled(:won(_)) and reply.value is some(value) { return value }
+    } else if tasks.is_canceled() {
+      step = request.abandon()
+    } else {
+      step = Hedging.poll(edit request, Clock.monotonic())
+    }
+  }
+}
+
+// Most reads take 5 to 15 ms, but one in forty stalls.
+type StallingReplicas {}
+
+StallingReplicas is Replicas {
+  fn read(self, host: Str, key: Str) -> Replicas.read {
+    latency = if Random.below(40) == 0 { 200ms } else { 5ms + Random.below(10_000) * 1us }
+    if tasks.sleep(latency) is :woke { :value("{key} from {host}") } else { :down }
+  }
+}
+
+// Returns how long each read took, shortest first.
+fn time_reads() -> List<Duration> {
+  by_client = tasks.map_index(clients, client => List.filled_by(reads_per_client, n => {
+    start = Clock.monotonic()
+    _ = hedged_read(hosts, "key {client}/{n}", timeout: 2s)
+    Clock.monotonic() - start
+  }))
+
+  by_client.flat_map(times => times).sorted()
+}
+
+fn compare(title: Str, share: Share) {
+  delay: hedge.Delay = :adaptive(Adaptive { percentile: 95, max_delay: 50ms })
+  with Hedging = Hedger<Text>(delay, share, burst: 20), Replicas = StallingReplicas {} {
+    times = time_reads()
+    Console.print(
+      "{title}: median {times[times.size / 2].ms()} ms, 99th percentile {times[times.size * 99 / 100].ms()} ms"
+    )
+    Console.print("  {Hedging.backups()} of {Hedging.attempts()} attempts were backups")
+  }
+}
+
+fn main() {
+  compare("No backups", share: 0)
+  compare("Up to 10% backups", share: 0.1)
+}

@@ -1,0 +1,67 @@
+import sim
+import system { FakeLog, FakeStdout }
+
+// A host's name says how it behaves.
+type ScriptedReplicas {}
+
+ScriptedReplicas is Replicas {
+  fn read(self, host: Str, key: Str) -> Replicas.read {
+    latency = if host == "stuck" { 4s } else if host == "slow" { 100ms } else { 2ms }
+    if tasks.sleep(latency) is :woke and host != "broken" {
+      :value("{key} from {host}")
+    } else {
+      :down
+    }
+  }
+}
+
+with Replicas = ScriptedReplicas {}
+
+test "a stuck replica is overtaken, and its read is canceled"
+    with Hedging = Hedger<Text>(:fixed(10ms), 0.5, 5) {
+  sim.set_max_delay(0ms)
+  start = Clock.monotonic()
+  expect hedged_read(["stuck", "quick"], "k", 1s) == "k from quick"
+  expect Clock.monotonic() - start == 12ms
+}
+
+test "a read that gets no value says why" with Hedging = Hedger<Text>(:fixed(10ms), 0.5, 5) {
+  expect hedged_read(["broken", "broken"], "k", 1s) fails ReadFailed { ending: :failed(:exhausted) }
+  expect hedged_read(["stuck", "stuck"], "k", 1s) fails ReadFailed { ending: :timed_out }
+  expect tasks.limit_waits(50ms, () => hedged_read(["stuck"], "k", 1s)) fails ReadFailed {
+    ending: :failed(:abandoned),
+  }
+}
+
+test "tasks that all want a backup at once share one budget" {
+  simulate(only: [], () => {
+    with Hedging = Hedger<Text>(:fixed(10ms), share: 0.25, burst: 2) {
+      values = tasks.map_index(12, n => hedged_read(["slow", "quick"], "{n}", 1m))
+      for n, value in values { expect value == "{n} from slow" or value == "{n} from quick" }
+      expect Hedging.attempts() == 12 + Hedging.backups()
+      expect Hedging.backups() * 4 <= Hedging.attempts()
+      expect values.count(value => value.ends_with("quick")) <= Hedging.backups()
+    }
+  })
+}
+
+test "twelve late requests get only the burst" with Hedging = Hedger<Text>(:fixed(10ms), 0.25, 2) {
+  sim.set_max_delay(0ms)
+  values = tasks.map_index(12, n => hedged_read(["slow", "quick"], "{n}", 1s))
+  expect values.count(value => value.ends_with("quick")) == 2
+  expect Replicas.read.calls.size == 14
+}
+
+test "the demo shows backups cutting the tail" {
+  sim.set_max_delay(0ms)
+  var stdout = FakeStdout.new()
+  code = with Console = edit stdout, Log = FakeLog.new() { main() }
+  expect code == 0
+  tails = stdout.out.utf8_lossy()
+    .lines()
+    .filter_map(
+      line => line.cut_text("99th percentile ").1
+        .map(rest => rest.trim_suffix(" ms").to_int() else panic("not a number"))
+    )
+  expect tails.size == 2 and tails[0] == 200 and tails[1] < 70
+}
