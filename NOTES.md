@@ -10,7 +10,7 @@
 3. When my request settles, each attempt that's still running is canceled exactly once, and no other attempt ever is.
 4. A request that nothing answers still ends: in failure once nothing is running and nothing more can be launched, or else at its deadline. I'm never told to sleep past that.
 5. Across all my requests, at every moment, backups are at most my chosen share of the attempts launched.
-6. However long things have been quiet, a burst of backups is no larger than my cap plus what new requests earn meanwhile.
+6. However long things have been quiet, a burst of backups is no larger than my cap plus what new requests earn meanwhile, rounded up.
 7. My alternatives are tried in order, each at most once, and a backup isn't launched before its delay is up unless an attempt has failed.
 
 ## Other rules

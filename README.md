@@ -1,2 +1,81 @@
 # hedge
-Decides when to launch backup attempts for late replies, accepts one winner, cancels the rest and keeps the extra attempts within a chosen share of traffic.
+When a reply is running late, a second attempt elsewhere often finishes first. This Stet package decides when to launch those backups, accepts one winner, cancels the rest and keeps the backups within a share of your traffic.
+
+It reads no clock and sends nothing. You give it your alternatives, of any type, the time and each attempt's outcome. It says what to launch, what to cancel and when to call again.
+
+**Only hedge requests that are safe to repeat.** An attempt that's canceled may still have taken effect.
+
+## Using it
+Add the package with `stet add DIR acme/hedge`, where DIR is this folder.
+
+```stet
+import acme/hedge { Hedger, Request, Step }
+
+// A real program would send, cancel and set a timer here.
+fn carry_out(request: Request<Text>, step: Step, now: MonotonicTime) {
+  if step.launch is some(attempt) { Console.print("ask {request.alternatives[attempt.index]}") }
+  for attempt in step.cancel { Console.print("cancel {request.alternatives[attempt.index]}") }
+  match step.next {
+    :call_at(time) => Console.print("call again in {time - now}")
+    :settled(ending) => Console.print("{ending}")
+    :already_settled => {}
+  }
+}
+
+fn main() {
+  // Keep one hedger for all the requests to a service. A share this high lets the very first
+  // request have a backup. In production, 0.05 is more usual.
+  var hedger = Hedger<Text>(:fixed(20ms), share: 0.5, burst: 10)
+
+  start = Clock.monotonic()
+  var request = hedger.open(["east", "west"], deadline: start + 1s)
+  var step = hedger.poll(edit request, start)
+  carry_out(request, step, start)  // ask east, call again in 20ms
+
+  step = hedger.poll(edit request, start + 20ms)
+  carry_out(request, step, start + 20ms)  // ask west, call again in 980ms
+
+  backup = step.launch else return
+  step = hedger.report(edit request, backup, :succeeded, start + 25ms)
+  carry_out(request, step, start + 25ms)  // cancel east, attempt 1 won
+}
+```
+
+For real calls, start from [demo/main.stet](demo/main.stet), where 100 tasks share a hedger and read from replicas that sometimes stall. Build it with `stet build demo/main.stet -o tmp/demo`, and run `tmp/demo`. Making about 4% of the attempts backups cuts its 99th percentile from 200 ms to about 30.
+
+| Call | What it does |
+|-|-|
+| `Hedger<T>(delay, share, burst)` | Makes a hedger for alternatives of type T. |
+| `hedger.open(alternatives, deadline)` | Makes a request, which you own. For no deadline, pass `MonotonicTime.distant_future()`. |
+| `hedger.poll(edit request, now)` | Returns a step. Call it to start the request, and then when a step says to. |
+| `hedger.report(edit request, attempt, outcome, now)` | Takes `:succeeded` or `:failed`, and returns a step. It fails with `WrongRequest` if the attempt is another request's. |
+| `request.abandon()` | Gives up, and returns a step that cancels what's running. |
+| `request.id()`, `request.ending()` | The id is also each attempt's `request`, for routing replies. |
+| `hedger.attempts()`, `backups()`, `allowance()`, `delay()` | Return figures for monitoring. |
+
+A request ends as `:won(attempt)`, `:timed_out`, or `:failed` with the reason `:exhausted`, `:over_budget` or `:abandoned`. Report an answer that no other alternative would improve on, such as "not found", as a success. Use a request only with the hedger that opened it, since ids are per hedger.
+
+### The budget
+Every attempt after a request's first is a backup, **even one that replaces a failure**. `share` is from 0 to just under 1, and counts backups among all attempts: at 0.1, nine first attempts earn one backup. The budget starts empty and saves up at most `burst` backups. If nothing is running and there's no allowance for the next alternative, the request fails at once as `:over_budget`.
+
+### The delay
+`:fixed(20ms)` always waits that long. `:adaptive(Adaptive { percentile: 95, max_delay: 100ms })` waits for that percentile of the last 1,000 latencies (`window`). It never waits longer than `max_delay`, which it also uses until it has 20 latencies (`min_samples`) or a full window.
+
+A latency is how long a request's first attempt ran, until it won, lost or timed out. Timing only the winners would hide the slow attempts, and drag the delay down. Abandoned requests and first attempts that fail aren't counted.
+
+Recording a latency takes time in proportion to the window. A whole request cost about 0.2 µs with the default window, and about 20 µs with one of 100,000. A report takes time in proportion to its request's running attempts.
+
+## What's proved
+- A request settles at most once, and after that no call changes it, launches anything or cancels anything.
+- An attempt wins exactly when it's still running and you report its success before the deadline.
+- The step that settles a request cancels each attempt that's still running, once. Nothing else is ever canceled.
+- A poll or a report at or after the deadline ends an open request as timed out, and you're never told to call later than that. Unless you abandon it, a request fails only when nothing is running and nothing more can be launched, and it never waits with nothing running.
+- Alternatives are launched in order, each at most once. While a request goes on, a backup is launched exactly when there's allowance and either `delay()` has passed since the last launch or an attempt has failed since.
+- Over any calls on any requests, backups never exceed the share of attempts launched. In any stretch of calls, they exceed what that stretch earned by less than `burst + 1`, and with no first attempts there are at most `burst`.
+- The latency tracker returns the exact nearest-rank percentile of the last samples that it was given.
+- No index or arithmetic in the package can panic, apart from counts that would take 2^56 attempts to overflow.
+
+The rules are in core/rules.stet and proved.stet. They're checked for alternatives of type Int, and the code that decides never sees an alternative.
+
+## What's only tested
+Which latencies are sampled, the warm-up and `max_delay`, when a refused backup is considered again, and the demo. All but the demo are compared with a slow model over random calls. A setting that's out of range is refused by its type, when your program is built or else at run time.
