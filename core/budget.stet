@@ -28,7 +28,10 @@ pub fn Budget.new(share: Share, burst: u32) -> Budget { Budget { share, burst } 
 
 // Returns how many backups could be launched right now.
 pub fn Budget.allowance(self) -> Int {
+  spec cost = whole - @share.units
+
   claim 0 <= result <= @burst
+  claim result * cost <= @credit < (result + 1) * cost
 
   @credit / backup_cost(@share)
 }

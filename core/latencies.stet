@@ -41,10 +41,13 @@ pub fn Latencies.record(edit self, latency: Wait) {
 // Returns the shortest sample that at least that percentage of the samples don't exceed (the
 // "nearest rank"), or none if there are no samples.
 pub fn Latencies.at(self, percentile: Percentile) -> Wait? {
+  spec everything = Percentile(100).units
+
   claim (result is none) == @recent.is_empty()
   claim if result is some(latency) {
-    @recent.items().count(sample => sample <= latency) * hundred >= percentile.units * @recent.size
-      and @recent.items().count(sample => sample < latency) * hundred
+    @recent.items().count(sample => sample <= latency) * everything
+        >= percentile.units * @recent.size
+      and @recent.items().count(sample => sample < latency) * everything
         < percentile.units * @recent.size
   }
 
