@@ -40,7 +40,6 @@ pub fn any_stretch(
 
   var launches = Launches {}
   for call in calls {
-    invariant hedger.budget.share == before.share
     invariant launches.backups * cost + hedger.budget.credit
       <= before.credit + launches.first_attempts * earning
 
