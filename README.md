@@ -70,7 +70,7 @@ Recording a latency takes time in proportion to the window. A whole request cost
 - An attempt wins exactly when it's still running and you report its success before the deadline.
 - The step that settles a request cancels each attempt that's still running, once. Nothing else is ever canceled.
 - A poll or a report at or after the deadline ends an open request as timed out, and you're never told to call later than that. Unless you abandon it, a request fails only when nothing is running and nothing more can be launched, and it never waits with nothing running.
-- Alternatives are launched in order, each at most once. While a request goes on, a backup is launched exactly when there's allowance and either `delay()` has passed since the last launch or an attempt has failed since.
+- No call changes a request's alternatives. They're launched in order, each at most once. While a request goes on, a backup is launched exactly when there's allowance and either `delay()` has passed since the last launch or an attempt has failed since.
 - Over any calls on any requests, backups never exceed the share of attempts launched. In any stretch of calls, they exceed what that stretch earned by less than `burst + 1`, and with no first attempts there are at most `burst`.
 - The latency tracker returns the exact nearest-rank percentile of the last samples that it was given.
 - No index or arithmetic in the package can panic, apart from counts that would take 2^56 attempts to overflow.

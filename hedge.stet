@@ -38,6 +38,10 @@ pub unique type Request<T: Owned> { pub readonly alternatives: List<T>, race: Ra
   // Between calls, a request that's under way always has an attempt running.
   claim if @race.ending is none and @race.launched > 0 { not @race.running.is_empty() }
 
+  // An attempt's index always finds the alternative that the user put there.
+  claim @race.alternatives == @alternatives.size
+  claim every method { identical(@alternatives, old @alternatives) }
+
 // An attempt was reported to a request that didn't launch it.
 pub data WrongRequest { request: Int, attempt: Attempt }
 
@@ -72,6 +76,7 @@ pub fn Hedger.open(edit self, take alternatives: List<T>, deadline: MonotonicTim
 pub fn Hedger.poll(edit self, edit request: Request<T>, now: MonotonicTime) -> Step {
   spec before = old request.race
 
+  claim identical(request.alternatives, old request.alternatives)
   claim rules.settles_once(before, request.race, result)
   claim result.next is not :settled(:won(_))
   claim rules.cancels_the_rest(before, request.race, result, reported: none)
@@ -105,6 +110,7 @@ pub fn Hedger.report(
   spec before = old request.race
   spec is_news = before.running.has(attempt)
 
+  claim identical(request.alternatives, old request.alternatives)
   claim fails == (attempt.request != before.id or attempt.index >= before.launched)
   claim if fails {
     identical(self, old self) and identical(request, old request)

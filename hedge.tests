@@ -183,6 +183,22 @@ test "abandoning a request cancels its attempts once" {
   expect told(hedger.report(edit request, a, :succeeded, at(30ms))) == "already settled"
 }
 
+test "the alternatives stay as they were given, however the request ends" {
+  var hedger = hedger_with(5), request = hedger.open(["a", "b", "c"], at(1s))
+  (a, b, _) = launch_three(edit hedger, edit request)
+  _ = hedger.report(edit request, a, :failed, at(21ms))
+  expect request.alternatives == ["a", "b", "c"]
+
+  step = match each("win", "time out", "abandon") {
+    "win" => hedger.report(edit request, b, :succeeded, at(25ms))
+    "time out" => hedger.poll(edit request, at(1s))
+    else => request.abandon()
+  }
+
+  expect step.cancel.last().map(attempt => request.alternatives[attempt.index]) == "c"
+  expect request.alternatives == ["a", "b", "c"]
+}
+
 test "a reply to one request can't win another" {
   var hedger = hedger_with(5)
   var earlier = hedger.open(["a"], at(1s)), request = hedger.open(["a"], at(1s))

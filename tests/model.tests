@@ -161,7 +161,7 @@ fn compare(seed: u32) -> List<Answer> {
     if pairs.is_empty() or rng.below(6) == 0 {
       alternatives = rng.below(7)
       deadline = clock + rng.below(50)
-      request = hedger.open(List.filled(alternatives, 0), at(deadline))
+      request = hedger.open(List.filled_by(alternatives, index => index), at(deadline))
       pairs.push(Pair { request, model: ModelRequest { alternatives, deadline } })
     }
 
@@ -198,6 +198,7 @@ fn compare(seed: u32) -> List<Answer> {
     }
 
     expect answer_of(step) == expected
+    expect pair.request.alternatives == List.filled_by(pair.model.alternatives, index => index)
     expect hedger.delay() == model.delay() * 1ms
     expect (hedger.allowance() > 0) == model.allows_backup()
     expect hedger.attempts() == model.history.size
