@@ -31,7 +31,13 @@ pub type Step = race.Step
 
 // Holds the budget and the latencies that its requests share. T is the type of an alternative, such
 // as an address. It's unique because a copy would spend the same allowance again.
-pub unique type Hedger<T: Owned> { internal budget: Budget, pacer: Pacer, opened: Int = 0 }
+pub unique type Hedger<T: Owned> {
+  internal readonly budget: Budget,
+  pacer: Pacer,
+  internal readonly opened: Int = 0,
+}
+  // The count gives each request its id, so going back would use one again.
+  claim every method except [open] { @opened == old @opened }
 
 // One request and its attempts. It's unique because a copy could settle a second time.
 pub unique type Request<T: Owned> { pub readonly alternatives: List<T>, race: Race }

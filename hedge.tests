@@ -214,6 +214,16 @@ test "a reply to one request can't win another" {
     == "request 2 didn't launch attempt 0 of request 1"
 }
 
+test "a late reply to a request that timed out can't win the next one" {
+  var hedger = hedger_with(5), earlier = hedger.open(["a"], at(1s))
+  stray = launched(hedger.poll(edit earlier, at(0ms)))
+  expect told(hedger.poll(edit earlier, at(1s))) == "cancel 0, timed_out"
+
+  var request = hedger.open(["a"], at(2s))
+  _ = hedger.poll(edit request, at(1s))
+  expect hedger.report(edit request, stray, :succeeded, at(1s)) fails WrongRequest { .. }
+}
+
 test "an ending can be printed" {
   var hedger = hedger_with(0), request = hedger.open(["a"], at(1s))
   a = launched(hedger.poll(edit request, at(0ms)))

@@ -1,7 +1,7 @@
 // Laws about any sequence of calls, on any number of requests. They count the launches that the
 // caller is told to make, so they don't rely on the hedger's own totals. Users can't import this.
 
-import ./hedge { Attempt, Delay, Hedger, Outcome, Request, Share }
+import ./hedge { Attempt, Delay, Hedger, Outcome, Request, Share, Step }
 
 // A Share of 1, in its units.
 const whole = 1_000_000
@@ -43,28 +43,55 @@ pub fn any_stretch(
     invariant launches.backups * cost + hedger.budget.credit
       <= before.credit + launches.first_attempts * earning
 
-    step = match call {
-      :open(alternatives, deadline) => {
-        requests.push(hedger.open(alternatives, deadline))
-        continue
-      }
-      :poll(which, now) => {
-        edit request = requests.get(which) else continue
-        hedger.poll(edit request, now)
-      }
-      :report(which, attempt, outcome, now) => {
-        edit request = requests.get(which) else continue
-        hedger.report(edit request, attempt, outcome, now) catch _ { continue }
-      }
-      :abandon(which) => {
-        edit request = requests.get(which) else continue
-        request.abandon()
-      }
-    }
-
-    attempt = step.launch else continue
+    attempt = make_call(edit hedger, edit requests, call)?.launch else continue
     if attempt.index == 0 { launches.first_attempts += 1 } else { launches.backups += 1 }
   }
 
   launches
+}
+
+// No two requests of a hedger ever have the same id, whatever is called between their openings.
+pub fn opened_requests(
+  delay: Delay,
+  share: Share,
+  burst: u32,
+  calls: [Call],
+) -> List<Request<Int>> {
+  claim result.size == calls.count(call => call is :open(_, _))
+  claim every i in 0..result.size {
+    every j in 0..i { result[i].id() != result[j].id() }
+  }
+
+  var hedger = Hedger<Int>(delay, share, burst), requests = List<Request<Int>>()
+  for done, call in calls {
+    invariant requests.size == calls[..done].count(earlier => earlier is :open(_, _))
+    invariant hedger.opened == requests.size
+    invariant every i in 0..requests.size { requests[i].id() == i + 1 }
+
+    _ = make_call(edit hedger, edit requests, call)
+  }
+
+  requests
+}
+
+// Returns the call's step, or none if it opened a request, picked no request or was refused.
+fn make_call(edit hedger: Hedger<Int>, edit requests: List<Request<Int>>, call: Call) -> Step? {
+  match call {
+    :open(alternatives, deadline) => {
+      requests.push(hedger.open(alternatives, deadline))
+      none
+    }
+    :poll(which, now) => {
+      edit request = requests.get(which) else return none
+      hedger.poll(edit request, now)
+    }
+    :report(which, attempt, outcome, now) => {
+      edit request = requests.get(which) else return none
+      hedger.report(edit request, attempt, outcome, now) catch _ { return none }
+    }
+    :abandon(which) => {
+      edit request = requests.get(which) else return none
+      request.abandon()
+    }
+  }
 }

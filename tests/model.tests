@@ -162,6 +162,7 @@ fn compare(seed: u32) -> List<Answer> {
       alternatives = rng.below(7)
       deadline = clock + rng.below(50)
       request = hedger.open(List.filled_by(alternatives, index => index), at(deadline))
+      expect pairs.all(earlier => earlier.request.id() != request.id())
       pairs.push(Pair { request, model: ModelRequest { alternatives, deadline } })
     }
 
