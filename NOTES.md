@@ -3,6 +3,7 @@
 ## Open questions
 - **Is an attempt that replaces a failed one a backup?** We say yes: every attempt after a request's first is paid for from the budget, so an outage can't multiply the traffic. The price is that a request can fail with alternatives untried, and its ending then says `over_budget`.
 - **Does a success win if it's reported at or after the deadline, before the hedger has been told that the time is up?** We say no. The request ended at its deadline, so the result doesn't depend on whether the timer or the reply was handled first.
+- **May the package use a random number?** We say yes, once for each hedger. Without one, two hedgers with the same settings can't tell their attempts apart. The price is that a program has to grant `may use Random.bytes`. The other way is for each caller to pass a name, which fails silently if two pass the same one.
 
 ## Rules that must always hold
 1. My request settles once, and nothing that's reported afterward changes the result or launches anything.
@@ -11,7 +12,8 @@
 4. A request that nothing answers still ends: in failure once nothing is running and nothing more can be launched, or else at its deadline. I'm never told to sleep past that.
 5. Across all my requests, at every moment, backups are at most my chosen share of the attempts launched.
 6. However long things have been quiet, a burst of backups is no larger than my cap plus what new requests earn meanwhile, rounded up.
-7. My alternatives are tried in order, each at most once, and a backup isn't launched before its delay is up unless an attempt has failed.
+7. My alternatives are tried in order, each at most once, and a backup isn't launched before its delay is up unless an attempt has failed. They stay as I gave them, even after the request settles.
+8. A reply to one request never wins, fails or changes another, even if they have different hedgers.
 
 ## Other rules
 - A call launches at most one attempt, and the delay runs from the last launch. So a late call doesn't set off several backups at once.

@@ -10,6 +10,7 @@ pub module
 // A hedger is often shared, where a panic would end the whole program.
 must only panic explicitly
 
+import clock
 import ./core/budget { Budget }
 import ./core/delay as delays { Pacer }
 import ./core/latencies
@@ -32,12 +33,15 @@ pub type Step = race.Step
 // Holds the budget and the latencies that its requests share. T is the type of an alternative, such
 // as an address. It's unique because a copy would spend the same allowance again.
 pub unique type Hedger<T: Owned> {
+  // Tells its attempts from another hedger's, whose requests have the same ids.
+  tag: Int,
   internal readonly budget: Budget,
   pacer: Pacer,
   internal readonly opened: Int = 0,
 }
   // The count gives each request its id, so going back would use one again.
   claim every method except [open] { @opened == old @opened }
+  claim every method { @tag == old @tag }
 
 // One request and its attempts. It's unique because a copy could settle a second time.
 pub unique type Request<T: Owned> { pub readonly alternatives: List<T>, race: Race }
@@ -53,28 +57,34 @@ pub data WrongRequest { request: Int, attempt: Attempt }
 
 WrongRequest is Shown {
   fn text(self) -> Text {
-    "request {@request} didn't launch attempt {@attempt.index} of request {@attempt.request}"
+    whose = if @attempt.request == @request { "another hedger's request" } else { "request" }
+    "request {@request} didn't launch attempt {@attempt.index} of {whose} {@attempt.request}"
   }
 }
 
 // Backups will be at most `share` of all the attempts launched, and the allowance that's saved up
 // will pay for at most `burst` of them.
-pub fn Hedger.new(delay: Delay, share: Share, burst: u32) -> Hedger<T> {
+pub fn Hedger.new(delay: Delay, share: Share, burst: u32) -> Hedger<T> uses Random.bytes {
   claim result.budget.share == share and result.budget.burst == burst and result.budget.credit == 0
 
-  Hedger { budget: Budget(share, burst), pacer: Pacer(delay) }
+  // The tag is random because nothing else tells apart two hedgers with the same settings.
+  Hedger {
+    tag: clock.random_id(Int.max_value()),
+    budget: Budget(share, burst),
+    pacer: Pacer(delay),
+  }
 }
 
 // Makes a request that tries the alternatives in order. Its first `poll` launches the first one.
 pub fn Hedger.open(edit self, take alternatives: List<T>, deadline: MonotonicTime) -> Request<T> {
-  claim result.id() == @opened and @opened == old @opened + 1
+  claim result.id() == @opened and @opened == old @opened + 1 and result.race.hedger == @tag
   claim result.race.launched == 0 and result.ending() is none
   claim result.race.alternatives == (old alternatives).size and result.race.deadline == deadline
   claim identical(result.alternatives, old alternatives)
   claim identical(@budget, old @budget)
 
   @opened += 1
-  Request { race: Race(@opened, alternatives.size, deadline), alternatives }
+  Request { race: Race(@tag, @opened, alternatives.size, deadline), alternatives }
 }
 
 // Tells a request the time. Call it once the request is open, and then whenever a step says to.
@@ -117,7 +127,10 @@ pub fn Hedger.report(
   spec is_news = before.running.has(attempt)
 
   claim identical(request.alternatives, old request.alternatives)
-  claim fails == (attempt.request != before.id or attempt.index >= before.launched)
+  claim fails
+    == (attempt.hedger != before.hedger
+      or attempt.request != before.id
+      or attempt.index >= before.launched)
   claim if fails {
     identical(self, old self) and identical(request, old request)
   }

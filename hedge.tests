@@ -94,6 +94,15 @@ test "a request needs no deadline, and a huge delay doesn't overflow" {
   expect hedger.poll(edit request, at(0ms)).next == :call_at(never_ends)
 }
 
+test "each setting's type takes its whole range, and nothing outside it" {
+  expect Share.of(0) is not none and Share.of(-0.000001) is none
+  expect Share.of(0.999999) is not none and Share.of(1) is none
+  expect Percentile.of(0.001) is not none and Percentile.of(0) is none
+  expect Percentile.of(100) is not none and Percentile.of(100.001) is none
+  expect Wait.of(0s) is not none and Wait.of(-1us) is none
+  expect SampleCount.of(1) is not none and SampleCount.of(0) is none
+}
+
 unique type Connection { host: Text }
 
 test "alternatives needn't be copyable" {
@@ -214,6 +223,19 @@ test "a reply to one request can't win another" {
     == "request 2 didn't launch attempt 0 of request 1"
 }
 
+test "a reply to another hedger's request is refused, even though their ids are the same" {
+  var other_hedger = hedger_with(5), other = other_hedger.open(["a", "b"], at(1s))
+  var hedger = hedger_with(5), request = hedger.open(["a", "b"], at(1s))
+  stray = launched(other_hedger.poll(edit other, at(0ms)))
+  own = launched(hedger.poll(edit request, at(0ms)))
+  expect request.id() == other.id()
+  expect hedger.report(edit request, stray, each(Outcome.all), at(1ms)) fails WrongRequest { .. }
+  expect own != stray
+  expect told(hedger.report(edit request, own, :succeeded, at(2ms))) == "0 won"
+  expect "{WrongRequest { request: 1, attempt: stray }}"
+    == "request 1 didn't launch attempt 0 of another hedger's request 1"
+}
+
 test "a late reply to a request that timed out can't win the next one" {
   var hedger = hedger_with(5), earlier = hedger.open(["a"], at(1s))
   stray = launched(hedger.poll(edit earlier, at(0ms)))
@@ -229,5 +251,7 @@ test "an ending can be printed" {
   a = launched(hedger.poll(edit request, at(0ms)))
   expect "{Ending.won(a)}" == "attempt 0 won"
   expect "{Ending.failed(:exhausted)}" == "every alternative failed"
+  expect "{Ending.failed(:over_budget)}" == "every attempt failed, and the budget allowed no more"
+  expect "{Ending.failed(:abandoned)}" == "the request was abandoned"
   expect "{Ending.timed_out}" == "the deadline passed"
 }

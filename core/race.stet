@@ -9,7 +9,8 @@ const min_recheck = 1ms
 
 // One try at a request. `request` is the request's id, and `index` is the position of the
 // alternative that it uses. The one at index 0 is the first attempt, and the rest are backups.
-pub type Attempt { pub readonly request: Int, pub readonly index: Size }
+// `hedger` is the random tag of the hedger that opened the request.
+pub type Attempt { pub readonly hedger: Int, pub readonly request: Int, pub readonly index: Size }
 
 Attempt is Equal
 
@@ -45,6 +46,7 @@ pub type Next = call_at(MonotonicTime) | settled(Ending) | already_settled
 pub data Step { launch: Attempt? = none, cancel: List<Attempt> = [], next: Next }
 
 pub type Race {
+  pub readonly hedger: Int,
   pub readonly id: Int,
   pub readonly alternatives: Size,
   pub readonly deadline: MonotonicTime,
@@ -61,15 +63,17 @@ pub type Race {
   pub readonly due: MonotonicTime = MonotonicTime.distant_past(),
 }
   claim @launched <= @alternatives
-  claim every attempt in @running { attempt.request == @id and attempt.index < @launched }
+  claim every attempt in @running {
+    attempt.hedger == @hedger and attempt.request == @id and attempt.index < @launched
+  }
   claim every i in 0..@running.size {
     every j in 0..i { @running[j].index < @running[i].index }
   }
   claim if @ending is not none { @running.is_empty() }
   claim if @launched == 0 { @due <= @now } else { @started <= @now and @started < @deadline }
 
-pub fn Race.new(id: Int, alternatives: Size, deadline: MonotonicTime) -> Race {
-  Race { id, alternatives, deadline }
+pub fn Race.new(hedger: Int, id: Int, alternatives: Size, deadline: MonotonicTime) -> Race {
+  Race { hedger, id, alternatives, deadline }
 }
 
 // Brings the race up to `now`. If it launches an attempt, the next one is due `delay` later.
@@ -119,7 +123,7 @@ pub fn Race.abandon(edit self) -> Step {
 }
 
 pub fn Race.has_launched(self, attempt: Attempt) -> Bool {
-  attempt.request == @id and attempt.index < @launched
+  attempt.hedger == @hedger and attempt.request == @id and attempt.index < @launched
 }
 
 // Returns how long the first attempt ran, unless it failed or was never launched.
@@ -143,7 +147,7 @@ fn Race.launch_if_due(edit self, edit budget: Budget, delay: Wait) -> Attempt? {
     return none
   }
 
-  attempt = Attempt { request: @id, index: @launched }
+  attempt = Attempt { hedger: @hedger, request: @id, index: @launched }
   @launched += 1
   @running.push(attempt)
   @due = @now + delay

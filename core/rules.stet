@@ -76,10 +76,12 @@ pub spec fn ends_in_time(
 }
 
 pub spec fn launches_in_order(before: Race, after: Race, step: Step) -> Bool {
-  after.id == before.id
+  after.hedger == before.hedger
+    and after.id == before.id
     and after.alternatives == before.alternatives
     and if step.launch is some(attempt) {
-      attempt.request == before.id
+      attempt.hedger == before.hedger
+        and attempt.request == before.id
         and attempt.index == before.launched
         and attempt.index < before.alternatives
         and after.launched == before.launched + 1

@@ -53,6 +53,31 @@ test "the delay is the maximum until there are enough samples, and then their pe
   expect hedger.poll(edit request, start).next == :call_at(start + 20ms)
 }
 
+test "by default, the twentieth sample ends the warm-up" {
+  var hedger = adaptive(Adaptive { percentile: 50, max_delay: 80ms })
+  for _ in 0..19 { reply_after(edit hedger, 10ms) }
+  expect hedger.delay() == 80ms
+  reply_after(edit hedger, 10ms)
+  expect hedger.delay() == 10ms
+}
+
+test "by default, the last 1,000 samples count" {
+  var hedger = adaptive(Adaptive { percentile: 100, max_delay: 80ms })
+  reply_after(edit hedger, 50ms)
+  for _ in 0..999 { reply_after(edit hedger, 10ms) }
+  expect hedger.delay() == 50ms
+  reply_after(edit hedger, 10ms)
+  expect hedger.delay() == 10ms
+}
+
+test "a full window ends the warm-up, even if it's smaller than min_samples" {
+  var hedger = adaptive(Adaptive { percentile: 50, max_delay: 80ms, window: 3 })
+  for _ in 0..2 { reply_after(edit hedger, 10ms) }
+  expect hedger.delay() == 80ms
+  reply_after(edit hedger, 10ms)
+  expect hedger.delay() == 10ms
+}
+
 test "a fixed delay learns nothing" {
   var hedger = Hedger<Int>(:fixed(7ms), share: 0.5, burst: 10)
   for _ in 0..50 { reply_after(edit hedger, 100ms) }
