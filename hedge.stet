@@ -43,6 +43,10 @@ pub unique type Hedger<T: Owned> {
   claim every method except [open] { @opened == old @opened }
   claim every method { @tag == old @tag }
 
+  // It keeps the delay that the user chose, and as many samples as they asked for.
+  claim every method { rules.setting(@pacer) == rules.setting(old @pacer) }
+  claim if @pacer is :adaptive(options, samples) { samples.window == options.window }
+
 // One request and its attempts. It's unique because a copy could settle a second time.
 pub unique type Request<T: Owned> { pub readonly alternatives: List<T>, race: Race }
   // Between calls, a request that's under way always has an attempt running.
@@ -66,6 +70,7 @@ WrongRequest is Shown {
 // will pay for at most `burst` of them.
 pub fn Hedger.new(delay: Delay, share: Share, burst: u32) -> Hedger<T> uses Random.bytes {
   claim result.budget.share == share and result.budget.burst == burst and result.budget.credit == 0
+  claim rules.setting(result.pacer) == delay and rules.samples(result.pacer).is_empty()
 
   // The tag is random because nothing else tells apart two hedgers with the same settings.
   Hedger {
@@ -174,7 +179,11 @@ pub fn Request.abandon(edit self) -> Step {
 }
 
 // Returns how long an attempt that's launched now will have before a backup is due.
-pub fn Hedger.delay(self) -> Wait { @pacer.delay() }
+pub fn Hedger.delay(self) -> Wait {
+  claim rules.is_right_delay(rules.setting(@pacer), rules.samples(@pacer), result)
+
+  @pacer.delay()
+}
 
 // Returns how many attempts have been launched, including backups.
 pub fn Hedger.attempts(self) -> Int { @budget.first_attempts + @budget.backups }

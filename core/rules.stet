@@ -2,7 +2,8 @@
 // call with the step that the call returned. None of this is compiled.
 
 import ./budget { Budget, whole }
-import ./latencies { Wait }
+import ./delay { Delay, Pacer }
+import ./latencies { Percentile, Wait }
 import ./race { Attempt, Outcome, Race, Step }
 
 // An ending is announced by the step that makes it, and after that nothing changes.
@@ -127,4 +128,32 @@ pub spec fn pays_for_launch(before: Budget, after: Budget, step: Step) -> Bool {
         and after.backups == before.backups + 1
         and after.credit == earned - whole
     }
+}
+
+// The Delay that the user chose.
+pub spec fn setting(pacer: Pacer) -> Delay {
+  match pacer {
+    :fixed(wait) => :fixed(wait)
+    :adaptive(options, _) => :adaptive(options)
+  }
+}
+
+// The latencies that count, oldest first.
+pub spec fn samples(pacer: Pacer) -> [Wait] {
+  if pacer is :adaptive(_, latencies) { latencies.recent.items() } else { [] }
+}
+
+// An adaptive delay is the maximum until there are enough samples. Then it's their percentile, or
+// the maximum if that's shorter.
+pub spec fn is_right_delay(chosen: Delay, recent: [Wait], wait: Wait) -> Bool {
+  :adaptive(options) = chosen else return chosen == :fixed(wait)
+  if recent.size < options.min_samples and recent.size < options.window {
+    return wait == options.max_delay
+  }
+
+  everything = Percentile(100).units
+  needed = options.percentile.units * recent.size
+  wait <= options.max_delay
+    and recent.count(sample => sample < wait) * everything < needed
+    and (wait == options.max_delay or recent.count(sample => sample <= wait) * everything >= needed)
 }
