@@ -71,12 +71,13 @@ Recording a latency takes time in proportion to the window. A whole request cost
 - No two requests of a hedger have the same id, and a request refuses an attempt that has another id or another hedger's tag. Tags are random, so two hedgers have about one chance in 2^63 of sharing one.
 - The step that settles a request cancels each attempt that's still running, once. Nothing else is ever canceled.
 - A poll or a report at or after the deadline ends an open request as timed out, and you're never told to call later than that. Unless you abandon it, a request fails only when nothing is running and nothing more can be launched, and it never waits with nothing running.
-- No call changes a request's alternatives. They're launched in order, each at most once. While a request goes on, a backup is launched exactly when there's allowance and either `delay()` has passed since the last launch or an attempt has failed since.
+- No call changes a request's alternatives. They're launched in order, each at most once. While a request goes on, a backup is launched exactly when there's allowance and either `delay()` has passed since the last launch or an attempt has failed since. If the budget refuses it, you're told to call again when the request is twice as old, at least 1 ms later and no later than the deadline.
 - Over any calls on any requests, backups never exceed the share of attempts launched. In any stretch of calls, they exceed what that stretch earned by less than `burst + 1`, and with no first attempts there are at most `burst`.
 - A fixed delay is always the one that you chose. An adaptive one is `max_delay` until it has enough samples, and then their exact nearest-rank percentile, or `max_delay` if that's shorter.
+- The step that settles a request adds its first attempt's latency to the window, unless that attempt failed or the request was abandoned. No other call adds a sample, and only the oldest is ever dropped.
 - No index or arithmetic in the package can panic, apart from counts that would take 2^56 attempts to overflow.
 
 The rules are in core/rules.stet and proved.stet. They're checked for alternatives of type Int, and the code that decides never sees an alternative.
 
 ## What's only tested
-Which latencies are sampled, when a refused backup is considered again, and the demo. All but the demo are compared with a slow model over random calls. A setting that's out of range is refused by its type, when your program is built or else at run time.
+The defaults and the demo. The whole hedger is also compared with a slow model over random calls. A setting that's out of range is refused by its type, when your program is built or else at run time.

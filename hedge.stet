@@ -52,6 +52,11 @@ pub unique type Request<T: Owned> { pub readonly alternatives: List<T>, race: Ra
   // Between calls, a request that's under way always has an attempt running.
   claim if @race.ending is none and @race.launched > 0 { not @race.running.is_empty() }
 
+  // Until it settles, only a failure stops its first attempt.
+  claim if @race.ending is none {
+    @race.has_first_failed == (@race.launched > 0 and not rules.is_first_running(@race))
+  }
+
   // An attempt's index always finds the alternative that the user put there.
   claim @race.alternatives == @alternatives.size
   claim every method { identical(@alternatives, old @alternatives) }
@@ -86,7 +91,8 @@ pub fn Hedger.open(edit self, take alternatives: List<T>, deadline: MonotonicTim
   claim result.race.launched == 0 and result.ending() is none
   claim result.race.alternatives == (old alternatives).size and result.race.deadline == deadline
   claim identical(result.alternatives, old alternatives)
-  claim identical(@budget, old @budget)
+  claim result.race.now == MonotonicTime.distant_past()
+  claim identical(@budget, old @budget) and identical(@pacer, old @pacer)
 
   @opened += 1
   Request { race: Race(@tag, @opened, alternatives.size, deadline), alternatives }
@@ -111,6 +117,14 @@ pub fn Hedger.poll(edit self, edit request: Request<T>, now: MonotonicTime) -> S
     result,
     old @delay(),
     has_failed: false,
+  )
+  claim rules.sleeps_by_age(before, request.race, result)
+  claim rules.samples_first_attempt(
+    old @pacer,
+    @pacer,
+    rules.is_first_running(before),
+    request.race,
+    result,
   )
 
   step = request.race.poll(edit @budget, @delay(), now)
@@ -155,6 +169,18 @@ pub fn Hedger.report(
         old @delay(),
         has_failed: is_news and outcome == :failed,
       )
+      and rules.sleeps_by_age(before, request.race, result)
+  }
+
+  claim if succeeds {
+    is_first_failing = attempt.index == 0 and outcome == :failed
+    rules.samples_first_attempt(
+      old @pacer,
+      @pacer,
+      rules.is_first_running(before) and not is_first_failing,
+      request.race,
+      result,
+    )
   }
 
   if not request.race.has_launched(attempt) { fail WrongRequest { request: request.id(), attempt } }

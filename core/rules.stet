@@ -112,6 +112,21 @@ pub spec fn launches_when_due(
     }
 }
 
+// A request's age counts from its first launch. With nothing left to launch, it sleeps until its
+// deadline. If the budget refused its backup, it sleeps until it's twice as old, and at least 1 ms.
+pub spec fn sleeps_by_age(before: Race, after: Race, step: Step) -> Bool {
+  is_starting = step.launch is some(attempt) and attempt.index == 0
+  after.started == (if is_starting { after.now } else { before.started })
+    and if step.next is :call_at(time) {
+      if after.launched == after.alternatives {
+        time == after.deadline
+      } else if after.due <= after.now {
+        sleep = if step.launch is none { max(after.now - after.started, 1ms) } else { 0s }
+        time == min(after.now + sleep, after.deadline)
+      }
+    }
+}
+
 // The budget counts exactly what's launched. A backup is paid for in full, and a first attempt
 // earns its share unless that would take the allowance past the burst.
 pub spec fn pays_for_launch(before: Budget, after: Budget, step: Step) -> Bool {
@@ -157,3 +172,22 @@ pub spec fn is_right_delay(chosen: Delay, recent: [Wait], wait: Wait) -> Bool {
     and recent.count(sample => sample < wait) * everything < needed
     and (wait == options.max_delay or recent.count(sample => sample <= wait) * everything >= needed)
 }
+
+// The step that settles a request adds one sample, which is how long its first attempt ran, unless
+// that attempt had failed or was never launched. The oldest sample makes room in a full window.
+pub spec fn samples_first_attempt(
+  before: Pacer,
+  after: Pacer,
+  is_first_alive: Bool,
+  race: Race,
+  step: Step,
+) -> Bool {
+  if before is :adaptive(options, _) and step.next is :settled(_) and is_first_alive {
+    all = samples(before) + [min(race.now, race.deadline) - race.started]
+    samples(after) == all[max(0, all.size - options.window)..]
+  } else {
+    identical(after, before)
+  }
+}
+
+pub spec fn is_first_running(race: Race) -> Bool { race.running.any(attempt => attempt.index == 0) }
