@@ -48,7 +48,10 @@ pub unique type Hedger<T: Owned> {
   claim if @pacer is :adaptive(options, samples) { samples.window == options.window }
 
 // One request and its attempts. It's unique because a copy could settle a second time.
-pub unique type Request<T: Owned> { pub readonly alternatives: List<T>, race: Race }
+pub unique type Request<T: Owned> {
+  pub readonly alternatives: List<T>,
+  internal readonly race: Race,
+}
   // Between calls, a request that's under way always has an attempt running.
   claim if @race.ending is none and @race.launched > 0 { not @race.running.is_empty() }
 

@@ -1,7 +1,7 @@
 // Laws about any sequence of calls, on any number of requests. They count the launches that the
 // caller is told to make, so they don't rely on the hedger's own totals. Users can't import this.
 
-import ./hedge { Attempt, Delay, Hedger, Outcome, Request, Share, Step }
+import ./hedge { Attempt, Delay, Ending, Hedger, Outcome, Request, Share, Step }
 
 // A Share of 1, in its units.
 const whole = 1_000_000
@@ -72,6 +72,103 @@ pub fn opened_requests(
   }
 
   requests
+}
+
+// A call on one request, or `other`, which is on any of its hedger's other requests.
+pub type Event =
+  | poll(MonotonicTime)
+  | report(Attempt, Outcome, MonotonicTime)
+  | abandon
+  | other(Call)
+
+// What a request's caller was told, and the attempts that it reported until the request settled.
+pub data History {
+  launched: List<Attempt> = [],
+  reported: List<Attempt> = [],
+  canceled: List<Attempt> = [],
+  endings: List<Ending> = [],
+}
+
+// A request's whole life, as its caller sees it.
+pub fn one_request(
+  edit hedger: Hedger<Int>,
+  edit others: List<Request<Int>>,
+  alternatives: [Int],
+  deadline: MonotonicTime,
+  events: [Event],
+) -> History {
+  // The caller never gets two answers, and always gets one if it gives up.
+  claim result.endings.size <= 1
+  claim if events.any(event => event is :abandon) { result.endings.size == 1 }
+
+  // No alternative is skipped or tried twice, and every attempt has one.
+  claim result.launched.size <= alternatives.size
+  claim every i in 0..result.launched.size { result.launched[i].index == i }
+
+  // No work is left running afterward, and none is canceled early, twice or once it has ended.
+  claim every attempt: Attempt {
+    result.canceled.has(attempt)
+      == (result.endings.size == 1
+        and result.launched.has(attempt)
+        and not result.reported.has(attempt))
+  }
+
+  claim every i in 0..result.canceled.size {
+    every j in 0..i { result.canceled[i] != result.canceled[j] }
+  }
+
+  // The winner is one of its own attempts, and the caller is never told to cancel it.
+  claim if result.endings.first() is some(:won(winner)) {
+    result.launched.has(winner) and not result.canceled.has(winner)
+  }
+
+  var request = hedger.open(copy alternatives, deadline), history = History {}
+  for done, event in events {
+    invariant request.race.alternatives == alternatives.size
+    invariant history.endings.size <= 1 and history.endings.first() == request.ending()
+    invariant if events[..done].any(earlier => earlier is :abandon) { history.endings.size == 1 }
+    invariant history.launched.size == request.race.launched
+    invariant every i in 0..history.launched.size {
+      history.launched[i].index == i
+        and history.launched[i].request == request.race.id
+        and history.launched[i].hedger == request.race.hedger
+    }
+
+    invariant every attempt in history.reported { attempt.index < history.launched.size }
+    invariant if history.endings.is_empty() { history.canceled.is_empty() }
+    invariant every attempt: Attempt {
+      (request.race.running.has(attempt) or history.canceled.has(attempt))
+        == (history.launched.has(attempt) and not history.reported.has(attempt))
+    }
+
+    invariant every i in 0..history.canceled.size {
+      every j in 0..i { history.canceled[i] != history.canceled[j] }
+    }
+
+    invariant if request.ending() is some(:won(winner)) {
+      history.launched.has(winner) and history.reported.has(winner)
+    }
+
+    step = match event {
+      :poll(now) => hedger.poll(edit request, now)
+      :report(attempt, outcome, now) => {
+        answer = hedger.report(edit request, attempt, outcome, now) catch _ { continue }
+        if history.endings.is_empty() { history.reported.push(attempt) }
+        answer
+      }
+      :abandon => request.abandon()
+      :other(call) => {
+        _ = make_call(edit hedger, edit others, call)
+        continue
+      }
+    }
+
+    if step.launch is some(attempt) { history.launched.push(attempt) }
+    history.canceled.extend(step.cancel)
+    if step.next is :settled(ending) { history.endings.push(ending) }
+  }
+
+  history
 }
 
 // Returns the call's step, or none if it opened a request, picked no request or was refused.

@@ -1,0 +1,41 @@
+// The laws would also hold if their functions skipped calls, so these check that they make them.
+
+import clock { FakeRandom }
+
+fn at(elapsed: Duration) -> MonotonicTime { MonotonicTime.distant_past() + elapsed }
+
+// Every run draws the same tag, so one run's attempts can be reported in another.
+fn history_of(events: [Event]) -> History {
+  var hedger = with Random = FakeRandom.new() { Hedger<Int>(:fixed(10ms), share: 0.75, burst: 5) }
+  var others = List<Request<Int>>()
+  one_request(edit hedger, edit others, [7, 8, 9], at(1s), events)
+}
+
+test "a history has each launch, report, cancellation and ending" {
+  polls: List<Event> = [:poll(at(0ms)), :poll(at(10ms)), :poll(at(20ms))]
+  [a, b, c] = history_of(polls).launched else panic("three attempts are launched")
+  replies: List<Event> = [
+    :report(a, :failed, at(21ms)),
+    :report(b, :succeeded, at(22ms)),
+    :report(c, :succeeded, at(23ms)),
+    :abandon,
+  ]
+
+  expect history_of(polls + replies)
+    == History { launched: [a, b, c], reported: [a, b], canceled: [c], endings: [:won(b)] }
+}
+
+test "a whole life counts the launches of every request" {
+  calls: List<Call> = [
+    :open([7, 8, 9], at(1s)),
+    :open([7, 8, 9], at(1s)),
+    :open([7, 8, 9], at(1s)),
+    :abandon(2),
+    :poll(0, at(0ms)),
+    :poll(1, at(0ms)),
+    :poll(2, at(0ms)),
+    :poll(1, at(10ms)),
+  ]
+
+  expect whole_life(:fixed(10ms), 0.5, 5, calls) == Launches { first_attempts: 2, backups: 1 }
+}
