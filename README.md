@@ -70,7 +70,7 @@ Recording a latency takes time in proportion to the window. A whole request cost
 - An attempt wins exactly when it's still running and you report its success before the deadline.
 - No two requests of a hedger have the same id, and a request refuses an attempt that has another id or another hedger's tag. Tags are random, so two hedgers have about one chance in 2^63 of sharing one.
 - The step that settles a request cancels each attempt that's still running, once. Nothing else is ever canceled, so the winner never is.
-- A poll or a report at or after the deadline ends an open request as timed out, and you're never told to call later than that. Unless you abandon it, a request fails only when nothing is running and nothing more can be launched, and it never waits with nothing running.
+- A poll or a report at or after the deadline ends an open request as timed out, and you're never told to call later than that. Unless you abandon it, a request fails only when nothing is running and nothing more can be launched, and it never waits with nothing running. If nothing answers and you call just when you're told to, it ends at its deadline after a finite number of calls.
 - No call changes a request's alternatives. They're launched in order, each at most once. While a request goes on, a backup is launched exactly when there's allowance and either `delay()` has passed since the last launch or an attempt has failed since. If the budget refuses it, you're told to call again when the request is twice as old, at least 1 ms later and no later than the deadline.
 - Over any calls on any requests, backups never exceed the share of attempts launched. In any stretch of calls, they exceed what that stretch earned by less than `burst + 1`, and with no first attempts there are at most `burst`.
 - A fixed delay is always the one that you chose. An adaptive one is `max_delay` until it has enough samples, and then their exact nearest-rank percentile, or `max_delay` if that's shorter.

@@ -171,6 +171,35 @@ pub fn one_request(
   history
 }
 
+// Runs a request that nothing answers, for a caller that only calls when it's told to. Returns how
+// the request ended, and when.
+pub fn unanswered(
+  edit hedger: Hedger<Int>,
+  alternatives: [Int],
+  start: MonotonicTime,
+  deadline: MonotonicTime,
+) -> (Ending, MonotonicTime) {
+  require not alternatives.is_empty()
+
+  // The caller never hangs, spins or oversleeps, and the request isn't cut short.
+  claim terminates
+  claim result.0 == :timed_out and result.1 == max(start, deadline)
+
+  var request = hedger.open(copy alternatives, deadline), now = start
+  loop {
+    invariant request.ending() is none and request.race.deadline == deadline
+    invariant request.race.alternatives == alternatives.size
+    invariant request.race.now <= now and start <= now <= max(start, deadline)
+    decreases ((max(start, deadline) - now).micros(), alternatives.size - request.race.launched)
+
+    match hedger.poll(edit request, now).next {
+      :call_at(time) => now = time
+      :settled(ending) => return (ending, now)
+      :already_settled => {}
+    }
+  }
+}
+
 // Returns the call's step, or none if it opened a request, picked no request or was refused.
 fn make_call(edit hedger: Hedger<Int>, edit requests: List<Request<Int>>, call: Call) -> Step? {
   match call {

@@ -39,3 +39,9 @@ test "a whole life counts the launches of every request" {
 
   expect whole_life(:fixed(10ms), 0.5, 5, calls) == Launches { first_attempts: 2, backups: 1 }
 }
+
+test "a request that nothing answers launches what it can, and ends at its deadline" {
+  var hedger = Hedger<Int>(:fixed(each(0s, 10ms)), share: 0.5, burst: 5)
+  expect unanswered(edit hedger, [7, 8, 9], at(0s), at(1h)) == (Ending.timed_out, at(1h))
+  expect hedger.attempts() == 2
+}
