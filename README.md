@@ -72,7 +72,7 @@ Recording a latency takes time in proportion to the window. A whole request cost
 - The step that settles a request cancels each attempt that's still running, once. Nothing else is ever canceled, so the winner never is.
 - A poll or a report at or after the deadline ends an open request as timed out, and you're never told to call later than that. Unless you abandon it, a request fails only when nothing is running and nothing more can be launched, and it never waits with nothing running. If nothing answers and you call just when you're told to, it ends at its deadline after a finite number of calls.
 - No call changes a request's alternatives. They're launched in order, each at most once. While a request goes on, a backup is launched exactly when there's allowance and either `delay()` has passed since the last launch or an attempt has failed since. If the budget refuses it, you're told to call again when the request is twice as old, at least 1 ms later and no later than the deadline.
-- Over any calls on any requests, backups never exceed the share of attempts launched. In any stretch of calls, they exceed what that stretch earned by less than `burst + 1`, and with no first attempts there are at most `burst`.
+- Over any calls on any requests, backups never exceed the share of attempts launched. In any stretch of calls, they exceed what that stretch earned by less than `burst + 1`, and with no first attempts there are at most `burst`. `attempts()` and `backups()` count exactly what you were told to launch.
 - A fixed delay is always the one that you chose. An adaptive one is `max_delay` until it has enough samples, and then their exact nearest-rank percentile, or `max_delay` if that's shorter.
 - The step that settles a request adds its first attempt's latency to the window, unless that attempt failed or the request was abandoned. No other call adds a sample, and only the oldest is ever dropped.
 - No index or arithmetic in the package can panic, apart from counts that would take 2^56 attempts to overflow.

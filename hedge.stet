@@ -78,6 +78,7 @@ WrongRequest is Shown {
 // will pay for at most `burst` of them.
 pub fn Hedger.new(delay: Delay, share: Share, burst: u32) -> Hedger<T> uses Random.bytes {
   claim result.budget.share == share and result.budget.burst == burst and result.budget.credit == 0
+  claim result.attempts() == 0 and result.backups() == 0
   claim rules.setting(result.pacer) == delay and rules.samples(result.pacer).is_empty()
 
   // The tag is random because nothing else tells apart two hedgers with the same settings.

@@ -38,10 +38,16 @@ pub fn any_stretch(
   claim if result.first_attempts == 0 { result.backups <= before.burst }
   claim result.backups * cost <= before.credit + result.first_attempts * earning
 
+  // The figures for monitoring count just what the caller was told to launch.
+  claim hedger.backups() == (old hedger).backups() + result.backups
+  claim hedger.attempts() == (old hedger).attempts() + result.first_attempts + result.backups
+
   var launches = Launches {}
   for call in calls {
     invariant launches.backups * cost + hedger.budget.credit
       <= before.credit + launches.first_attempts * earning
+    invariant hedger.budget.backups == before.backups + launches.backups
+    invariant hedger.budget.first_attempts == before.first_attempts + launches.first_attempts
 
     attempt = make_call(edit hedger, edit requests, call)?.launch else continue
     if attempt.index == 0 { launches.first_attempts += 1 } else { launches.backups += 1 }

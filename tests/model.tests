@@ -1,7 +1,7 @@
 // Compares the hedger with a slow model, over many requests that overlap. The model keeps whole
 // histories where the hedger keeps totals, counts time in milliseconds, and calls none of its code.
 
-import hedge { Adaptive, Attempt, Delay, Hedger, Percentile, Request, Share, Step }
+import hedge { Adaptive, Attempt, Delay, Ending, Hedger, Percentile, Request, Share, Step }
 import random
 
 const window = 5
@@ -40,6 +40,12 @@ fn Model.allows_backup(self) -> Bool {
   }
 
   true
+}
+
+fn Model.allowance(self) -> Int {
+  var spending = copy self
+  while spending.allows_backup() { spending.history.push(:backup) }
+  spending.history.size - @history.size
 }
 
 fn Model.delay(self) -> Int {
@@ -142,7 +148,12 @@ fn hedger_for(settings: Settings) -> Hedger<Int> {
   Hedger<Int>(delay, Share.units(settings.share_percent * 10_000), settings.burst)
 }
 
-type Pair { request: Request<Int>, model: ModelRequest, attempts: List<Attempt> = [] }
+type Pair {
+  request: Request<Int>,
+  model: ModelRequest,
+  attempts: List<Attempt> = [],
+  ending: Ending? = none,
+}
 
 // Makes random calls on both, mostly about the newest requests, and returns the answers.
 fn compare(seed: u32) -> List<Answer> {
@@ -198,10 +209,12 @@ fn compare(seed: u32) -> List<Answer> {
       (hedger.poll(edit pair.request, at(time)), model.call(edit pair.model, time, none))
     }
 
+    if step.next is :settled(ending) { pair.ending = ending }
     expect answer_of(step) == expected
     expect pair.request.alternatives == List.filled_by(pair.model.alternatives, index => index)
+    expect pair.request.ending() == pair.ending
     expect hedger.delay() == model.delay() * 1ms
-    expect (hedger.allowance() > 0) == model.allows_backup()
+    expect hedger.allowance() == model.allowance()
     expect hedger.attempts() == model.history.size
     expect hedger.backups() == model.history.count(kind => kind == :backup)
     if step.launch is some(attempt) { pair.attempts.push(attempt) }
