@@ -1,0 +1,61 @@
+#!/bin/sh
+# Adds the package to a new program, as a user would. The README's example has to print what its
+# comments say, and code that could get around a rule mustn't compile.
+set -eu
+
+package=$PWD
+work=$(mktemp -d)
+trap 'rm -rf "$work"' EXIT
+
+stet new "$work/user" tool empty > /dev/null
+cd "$work/user"
+stet add "$package" acme/hedge > /dev/null
+echo '  may use Random.bytes' >> package.stet
+
+sed -n '/^```stet$/,/^```$/{/^```/!p}' "$package/README.md" > src/main.stet
+stet run > "$work/printed"
+diff - "$work/printed" <<'END'
+ask east
+call again in 20ms
+ask west
+call again in 980ms
+cancel east
+attempt 1 won
+END
+
+# Writes a program with a hedger, a request and an attempt, and then the given line.
+write_program() {
+  cat > src/main.stet <<END
+import acme/hedge
+
+fn main() {
+  now = Clock.monotonic()
+  var hedger = hedge.Hedger<Int>(:fixed(20ms), share: 0.5, burst: 10)
+  var request = hedger.open([1, 2], deadline: now + 1s)
+  attempt = hedger.poll(edit request, now).launch else return
+  $1
+  _ = hedger.report(edit request, attempt, :succeeded, now)
+}
+END
+}
+
+# Takes the error's code, and the line that has to cause it.
+refused() {
+  write_program "$2"
+  if stet check > "$work/errors" 2>&1 || ! grep -q ":8:[0-9]*: error: $1:" "$work/errors"; then
+    echo "expected $1 for: $2"
+    cat "$work/errors"
+    exit 1
+  fi
+}
+
+write_program ''
+stet check > /dev/null
+
+refused unmet-trait 'var twin = copy request; _ = twin.abandon()'
+refused unmet-trait 'var twin = copy hedger; _ = twin.poll(edit request, now)'
+refused private-field 'request.alternatives.reverse()'
+refused private-field '_ = request.race.abandon()'
+refused private-field 'hedger.budget.count_first_attempt()'
+refused private-field '_ = hedge.Attempt { ..attempt, index: 1 }'
+refused literal-range '_ = hedge.Hedger<Int>(:fixed(20ms), share: 1, burst: 10)'
