@@ -236,6 +236,11 @@ test "a reply to another hedger's request is refused, even though their ids are 
     == "request 1 didn't launch attempt 0 of another hedger's request 1"
 }
 
+test "hedgers' tags differ, and are drawn from 63 bits" {
+  tags = List.filled_by(1000, _ => hedger_with(0).tag)
+  expect Set.of(tags).size == 1000 and tags.any(tag => tag >= 1 << 62)
+}
+
 test "a late reply to a request that timed out can't win the next one" {
   var hedger = hedger_with(5), earlier = hedger.open(["a"], at(1s))
   stray = launched(hedger.poll(edit earlier, at(0ms)))
