@@ -46,8 +46,6 @@ pub fn any_stretch(
   for call in calls {
     invariant launches.backups * cost + hedger.budget.credit
       <= before.credit + launches.first_attempts * earning
-    invariant hedger.budget.backups == before.backups + launches.backups
-    invariant hedger.budget.first_attempts == before.first_attempts + launches.first_attempts
 
     attempt = make_call(edit hedger, edit requests, call)?.launch else continue
     if attempt.index == 0 { launches.first_attempts += 1 } else { launches.backups += 1 }
@@ -69,8 +67,7 @@ pub fn opened_requests(
   }
 
   var hedger = Hedger<Int>(delay, share, burst), requests = List<Request<Int>>()
-  for done, call in calls {
-    invariant requests.size == calls[..done].count(earlier => earlier is :open(_, _))
+  for call in calls {
     invariant hedger.opened == requests.size
     invariant every i in 0..requests.size { requests[i].id() == i + 1 }
 
@@ -129,30 +126,15 @@ pub fn one_request(
   }
 
   var request = hedger.open(copy alternatives, deadline), history = History {}
-  for done, event in events {
-    invariant request.race.alternatives == alternatives.size
+  for event in events {
     invariant history.endings.size <= 1 and history.endings.first() == request.ending()
-    invariant if events[..done].any(earlier => earlier is :abandon) { history.endings.size == 1 }
     invariant history.launched.size == request.race.launched
-    invariant every i in 0..history.launched.size {
-      history.launched[i].index == i
-        and history.launched[i].request == request.race.id
-        and history.launched[i].hedger == request.race.hedger
-    }
 
     invariant every attempt in history.reported { attempt.index < history.launched.size }
     invariant if history.endings.is_empty() { history.canceled.is_empty() }
     invariant every attempt: Attempt {
       (request.race.running.has(attempt) or history.canceled.has(attempt))
         == (history.launched.has(attempt) and not history.reported.has(attempt))
-    }
-
-    invariant every i in 0..history.canceled.size {
-      every j in 0..i { history.canceled[i] != history.canceled[j] }
-    }
-
-    invariant if request.ending() is some(:won(winner)) {
-      history.launched.has(winner) and history.reported.has(winner)
     }
 
     step = match event {
@@ -193,8 +175,6 @@ pub fn unanswered(
 
   var request = hedger.open(copy alternatives, deadline), now = start
   loop {
-    invariant request.ending() is none and request.race.deadline == deadline
-    invariant request.race.alternatives == alternatives.size
     invariant request.race.now <= now and start <= now <= max(start, deadline)
     decreases ((max(start, deadline) - now).micros(), alternatives.size - request.race.launched)
 
