@@ -68,16 +68,27 @@ Recording a latency takes time in proportion to the window. A whole request cost
 ## What's proved
 - A request settles at most once, and after that no call changes it, launches anything or cancels anything.
 - An attempt wins exactly when it's still running and you report its success before the deadline.
-- No two requests of a hedger have the same id, and a request refuses an attempt that has another id or another hedger's tag. Tags are random, so two hedgers have about one chance in 2^63 of sharing one.
+- No two requests of a hedger have the same id, and a request refuses an attempt that has a different id or a different hedger's tag. A refusal changes nothing, and a request never refuses an attempt that it launched.
 - The step that settles a request cancels each attempt that's still running, once. Nothing else is ever canceled, so the winner never is.
-- A poll or a report at or after the deadline ends an open request as timed out, and you're never told to call later than that. Unless you abandon it, a request fails only when nothing is running and nothing more can be launched, and it never waits with nothing running. If nothing answers and you call just when you're told to, it ends at its deadline after a finite number of calls.
+- A poll or a report at or after the deadline ends an open request as timed out, and you're never told to call later than that. Unless you abandon it, a request fails only when nothing is running and nothing more can be launched, and it never waits with nothing running. If it has alternatives, nothing answers and you call just when you're told to, it times out at its deadline after a finite number of calls.
 - No call changes a request's alternatives. They're launched in order, each at most once. While a request goes on, a backup is launched exactly when there's allowance and either `delay()` has passed since the last launch or an attempt has failed since. If the budget refuses it, you're told to call again when the request is twice as old, at least 1 ms later and no later than the deadline.
 - Over any calls on any requests, backups never exceed the share of attempts launched. In any stretch of calls, they exceed what that stretch earned by less than `burst + 1`, and with no first attempts there are at most `burst`. `attempts()` and `backups()` count exactly what you were told to launch.
 - A fixed delay is always the one that you chose. An adaptive one is `max_delay` until it has enough samples, and then their exact nearest-rank percentile, or `max_delay` if that's shorter.
-- The step that settles a request adds its first attempt's latency to the window, unless that attempt failed or the request was abandoned. No other call adds a sample, and only the oldest is ever dropped.
-- No index or arithmetic in the package can panic, apart from counts that would take 2^56 attempts to overflow.
+- The step that settles a request adds its first attempt's latency to the window, unless that attempt failed or was never launched, or the request was abandoned. No other call adds a sample, and only the oldest is ever dropped.
+- No index or arithmetic in the package can panic, apart from counts that would take 2^56 calls to overflow.
 
-The rules are in core/rules.stet and proved.stet. They're checked for alternatives of type Int, and the code that decides never sees an alternative.
+The rules for one call are in hedge.stet and core/rules.stet, and those for any sequence of calls are in proved.stet.
+
+### Where the proofs stop
+- They're about what you're told to do. Launching, canceling and calling on time are up to you.
+- The time is the latest one that you've given for that request.
+- They're checked for alternatives of type Int, and the code that decides never sees an alternative.
+- Nothing detects a request that's used with a hedger that didn't open it.
 
 ## What's only tested
-The defaults and the demo. The whole hedger is also compared with a slow model over random calls. A setting that's out of range is refused by its type, when your program is built or else at run time.
+- That two hedgers have different tags. A tag is 63 random bits, so two match about once in 9 × 10^18.
+- The defaults of `window` and `min_samples`, the figure that `allowance()` returns, and the words that endings and `WrongRequest` print.
+- That your code can't copy a hedger or a request, edit a request's alternatives or forge an attempt. The compiler refuses those, and test/user.sh checks that it still does.
+- The example above, and the demo, whose tests have several tasks share a hedger.
+
+The whole hedger is also compared with a slow model over random calls. A setting that's out of range is refused by its type, when your program is built or else at run time.
