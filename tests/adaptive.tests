@@ -101,6 +101,17 @@ test "a first attempt that times out counts up to the deadline" {
   expect hedger.delay() == 2s
 }
 
+test "stalled attempts count, even if their own timeouts are reported before the deadline's poll" {
+  var hedger = adaptive(Adaptive { percentile: 95, max_delay: 100ms })
+  stall = each(1s, 3s)
+  for _ in 0..10 {
+    for _ in 0..9 { reply_after(edit hedger, 5ms) }
+    reply_after(edit hedger, stall, :failed)
+  }
+
+  expect hedger.delay() == 100ms
+}
+
 test "a request that fails, is abandoned or launches nothing gives no sample" {
   var hedger = echo()
   reply_after(edit hedger, 1ms, :failed)
