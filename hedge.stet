@@ -36,7 +36,7 @@ pub unique type Hedger<T: Owned> {
   // Tells its attempts from another hedger's, whose requests have the same ids.
   tag: Int,
   internal readonly budget: Budget,
-  pacer: Pacer,
+  internal readonly pacer: Pacer,
   internal readonly opened: Int = 0,
 }
   // The count gives each request its id, so going back would use one again.
@@ -177,7 +177,7 @@ pub fn Hedger.report(
   }
 
   claim if succeeds {
-    is_first_failing = attempt.index == 0 and outcome == :failed
+    is_first_failing = attempt.index == 0 and outcome == :failed and now < before.deadline
     rules.samples_first_attempt(
       old @pacer,
       @pacer,

@@ -1,6 +1,7 @@
 // Laws about any sequence of calls, on any number of requests. They count the launches that the
 // caller is told to make, so they don't rely on the hedger's own totals. Users can't import this.
 
+import ./core/rules
 import ./hedge { Attempt, Delay, Ending, Hedger, Outcome, Request, Share, Step }
 
 // A Share of 1, in its units.
@@ -184,6 +185,34 @@ pub fn unanswered(
       :already_settled => {}
     }
   }
+}
+
+// A reply and the timer can both be waiting when the deadline comes. This gives twin hedgers and
+// requests the same two calls, in opposite orders.
+pub fn reply_and_timer(
+  edit hedger: Hedger<Int>,
+  edit request: Request<Int>,
+  edit twin_hedger: Hedger<Int>,
+  edit twin_request: Request<Int>,
+  attempt: Attempt,
+  outcome: Outcome,
+  now: MonotonicTime,
+) {
+  proved require identical(hedger, twin_hedger) and identical(request, twin_request)
+  require now >= request.race.deadline
+
+  // Which is handled first changes neither the result, the budget nor what the delay learns.
+  claim if succeeds {
+    request.ending() == twin_request.ending()
+      and identical(hedger.budget, twin_hedger.budget)
+      and rules.samples(hedger.pacer) == rules.samples(twin_hedger.pacer)
+  }
+
+  _ = hedger.report(edit request, attempt, outcome, now)
+  _ = hedger.poll(edit request, now)
+
+  _ = twin_hedger.poll(edit twin_request, now)
+  _ = twin_hedger.report(edit twin_request, attempt, outcome, now)
 }
 
 // Returns the call's step, or none if it opened a request, picked no request or was refused.

@@ -10,7 +10,7 @@ const min_samples = 2
 // With no percentile, the delay is fixed.
 data Settings { share_percent: Int, burst: u32, delay: Int, percentile: Int? }
 
-type Status = running | failed | succeeded | canceled
+type Status = running | failed | succeeded | too_late | canceled
 data Launch { time: Int, delay: Int, status: Status = :running }
 
 data ModelRequest {
@@ -85,7 +85,7 @@ fn Model.call(edit self, edit request: ModelRequest, time: Int, reply: (Int, Sta
   if request.is_settled { return Answer { next: "already settled" } }
   request.now = max(request.now, time)
   if reply is some((index, status)) and request.launches[index].status == :running {
-    request.launches[index].status = status
+    request.launches[index].status = if request.now < request.deadline { status } else { :too_late }
     if status == :failed { request.has_failure_since_launch = true }
   }
 
