@@ -22,5 +22,5 @@
 - A request that's past its deadline at its first call launches nothing and earns no allowance. Otherwise, one with no alternatives ends as `exhausted`.
 - A failure makes the next backup due at once, even if other attempts are still running.
 - Only an attempt's first report counts, so one that has failed can't go on to win.
-- An attempt that reports at or after the deadline has ended, so it isn't canceled. If it's a first attempt that reports a failure, it gives no latency either.
+- An attempt that reports at or after the deadline has ended, so it isn't canceled. Whatever it reports, it counts as having timed out.
 - An adaptive delay is read when an attempt is launched. A later change to it doesn't move a backup that's already scheduled.

@@ -61,7 +61,7 @@ Every attempt after a request's first is a backup, **even one that replaces a fa
 ### The delay
 `:fixed(20ms)` always waits that long. `:adaptive(Adaptive { percentile: 95, max_delay: 100ms })` waits for that percentile of the last 1,000 latencies (`window`). It never waits longer than `max_delay`, which it also uses until it has 20 latencies (`min_samples`) or a full window.
 
-A latency is how long a request's first attempt ran, until it won, lost or timed out. Timing only the winners would hide the slow attempts, and drag the delay down. Abandoned requests and first attempts that fail aren't counted.
+A latency is how long a request's first attempt ran, until it won, lost or timed out. Timing only the winners would hide the slow attempts, and drag the delay down. Abandoned requests and first attempts that fail before the deadline aren't counted.
 
 Recording a latency takes time in proportion to the window. A whole request cost about 0.2 µs with the default window, and about 20 µs with one of 100,000. A report takes time in proportion to its request's running attempts.
 
@@ -74,7 +74,8 @@ Recording a latency takes time in proportion to the window. A whole request cost
 - No call changes a request's alternatives. They're launched in order, each at most once. While a request goes on, a backup is launched exactly when there's allowance and either `delay()` has passed since the last launch or an attempt has failed since. If the budget refuses it, you're told to call again when the request is twice as old, at least 1 ms later and no later than the deadline.
 - Over any calls on any requests, backups never exceed the share of attempts launched. In any stretch of calls, they exceed what that stretch earned by less than `burst + 1`, and with no first attempts there are at most `burst`. `attempts()` and `backups()` count exactly what you were told to launch.
 - A fixed delay is always the one that you chose. An adaptive one is `max_delay` until it has enough samples, and then their exact nearest-rank percentile, or `max_delay` if that's shorter.
-- The step that settles a request adds its first attempt's latency to the window, unless that attempt failed or was never launched, or the request was abandoned. No other call adds a sample, and only the oldest is ever dropped.
+- The step that settles a request adds its first attempt's latency to the window, unless that attempt failed before the deadline or was never launched, or the request was abandoned. No other call adds a sample, and only the oldest is ever dropped.
+- If a reply and the timer are both waiting at the deadline, the order that you handle them in changes neither the ending, the budget nor the latencies.
 - No index or arithmetic in the package can panic, apart from counts that would take 2^56 calls to overflow.
 
 The rules for one call are in hedge.stet and core/rules.stet, and those for any sequence of calls are in proved.stet.

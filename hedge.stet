@@ -177,7 +177,8 @@ pub fn Hedger.report(
   }
 
   claim if succeeds {
-    is_first_failing = attempt.index == 0 and outcome == :failed and now < before.deadline
+    is_first_failing =
+      attempt.index == 0 and outcome == :failed and max(before.now, now) < before.deadline
     rules.samples_first_attempt(
       old @pacer,
       @pacer,

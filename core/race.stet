@@ -103,14 +103,14 @@ pub fn Race.report(
   if @running.find(attempt) is some(position) {
     @running.remove(position)
     @now = max(@now, now)
-    match outcome {
-      :succeeded => if @now < @deadline { return @settle(:won(attempt)) }
+
+    // An attempt that lasts until the deadline has timed out, whatever it then reports.
+    if @now < @deadline {
+      if outcome == :succeeded { return @settle(:won(attempt)) }
 
       // There's no reason to wait out the delay for an attempt that has failed.
-      :failed => {
-        @due = @now
-        if attempt.index == 0 { @has_first_failed = true }
-      }
+      @due = @now
+      if attempt.index == 0 { @has_first_failed = true }
     }
   }
 
@@ -126,7 +126,8 @@ pub fn Race.has_launched(self, attempt: Attempt) -> Bool {
   attempt.hedger == @hedger and attempt.request == @id and attempt.index < @launched
 }
 
-// Returns how long the first attempt ran, unless it failed or was never launched.
+// Returns how long the first attempt ran, unless it failed before the deadline or was never
+// launched.
 //
 // If a backup won or the deadline came, the true latency is longer, but this still ranks the
 // attempt among the slow ones. Timing only the winners would leave those out, and drag the

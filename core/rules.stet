@@ -174,7 +174,8 @@ pub spec fn is_right_delay(chosen: Delay, recent: [Wait], wait: Wait) -> Bool {
 }
 
 // The step that settles a request adds one sample, which is how long its first attempt ran, unless
-// that attempt had failed or was never launched. The oldest sample makes room in a full window.
+// that attempt failed before the deadline or was never launched. The oldest sample makes room in a
+// full window.
 pub spec fn samples_first_attempt(
   before: Pacer,
   after: Pacer,
