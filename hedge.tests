@@ -236,6 +236,15 @@ test "a reply to another hedger's request is refused, even though their ids are 
     == "request 1 didn't launch attempt 0 of another hedger's request 1"
 }
 
+test "a request can't get a backup from another hedger's budget" {
+  var strict = Hedger<Text>(:fixed(10ms), share: 0, burst: 0), generous = hedger_with(5)
+  var request = strict.open(["a", "b"], at(1s))
+  a = launched(strict.poll(edit request, at(0ms)))
+  _ = generous.report(edit request, a, :failed, at(1ms)) catch _ {}
+  expect generous.backups() == 0
+  expect told(strict.report(edit request, a, :failed, at(1ms))) == "over_budget"
+}
+
 test "hedgers' tags differ, and are drawn from 63 bits" {
   tags = List.filled_by(1000, _ => hedger_with(0).tag)
   expect Set.of(tags).size == 1000 and tags.any(tag => tag >= 1 << 62)
