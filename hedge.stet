@@ -34,7 +34,7 @@ pub type Step = race.Step
 // as an address. It's unique because a copy would spend the same allowance again.
 pub unique type Hedger<T: Owned> {
   // Tells its attempts from another hedger's, whose requests have the same ids.
-  tag: Int,
+  internal readonly tag: Int,
   internal readonly budget: Budget,
   internal readonly pacer: Pacer,
   internal readonly opened: Int = 0,

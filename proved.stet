@@ -55,6 +55,38 @@ pub fn any_stretch(
   launches
 }
 
+// Opens every request with one hedger, but gives each call that's marked true to a stranger.
+pub fn mixed_up(
+  edit hedger: Hedger<Int>,
+  edit stranger: Hedger<Int>,
+  calls: [(Call, Bool)],
+) -> Launches {
+  require hedger.tag != stranger.tag
+
+  // No launch gets around the budget of the hedger that opened its request.
+  claim hedger.backups() == (old hedger).backups() + result.backups
+  claim hedger.attempts() == (old hedger).attempts() + result.first_attempts + result.backups
+
+  // The stranger doesn't pay for those requests, earn from them or learn from them.
+  claim identical(stranger, old stranger)
+
+  var requests = List<Request<Int>>(), launches = Launches {}
+  for (call, is_misdirected) in calls {
+    invariant every request in requests { request.race.hedger == hedger.tag }
+
+    step = if is_misdirected and call is not :open(_, _) {
+      make_call(edit stranger, edit requests, call)
+    } else {
+      make_call(edit hedger, edit requests, call)
+    }
+
+    attempt = step?.launch else continue
+    if attempt.index == 0 { launches.first_attempts += 1 } else { launches.backups += 1 }
+  }
+
+  launches
+}
+
 // No two requests of a hedger ever have the same id, whatever is called between their openings.
 pub fn opened_requests(
   delay: Delay,

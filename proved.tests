@@ -40,6 +40,21 @@ test "a whole life counts the launches of every request" {
   expect whole_life(:fixed(10ms), 0.5, 5, calls) == Launches { first_attempts: 2, backups: 1 }
 }
 
+test "only the calls that reach a request's own hedger launch anything" {
+  var hedger = Hedger<Int>(:fixed(10ms), share: 0.5, burst: 5)
+  var stranger = Hedger<Int>(:fixed(10ms), share: 0.9, burst: 5)
+  calls: List<(Call, Bool)> = [
+    (:open([7, 8, 9], at(1s)), false),
+    (:poll(0, at(0ms)), true),
+    (:poll(0, at(0ms)), false),
+    (:poll(0, at(10ms)), false),
+    (:poll(0, at(20ms)), true),
+  ]
+
+  expect mixed_up(edit hedger, edit stranger, calls) == Launches { first_attempts: 1, backups: 1 }
+  expect stranger.attempts() == 0
+}
+
 test "a request that nothing answers launches what it can, and ends at its deadline" {
   var hedger = Hedger<Int>(:fixed(each(0s, 10ms)), share: 0.5, burst: 5)
   expect unanswered(edit hedger, [7, 8, 9], at(0s), at(1h)) == (Ending.timed_out, at(1h))
