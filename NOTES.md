@@ -3,7 +3,7 @@
 ## Open questions
 - **Is an attempt that replaces a failed one a backup?** We say yes: every attempt after a request's first is paid for from the budget, so an outage can't multiply the traffic. The price is that a request can fail with alternatives untried, and its ending then says `over_budget`.
 - **Does a success win if it's reported at or after the deadline, before the hedger has been told that the time is up?** We say no. The request ended at its deadline, so the result doesn't depend on whether the timer or the reply was handled first.
-- **May the package use a random number?** We say yes, once for each hedger. Without one, two hedgers with the same settings can't tell their attempts apart. The price is that a program has to grant `may use Random.bytes`. The other way is for each caller to pass a name, which fails silently if two pass the same one.
+- **May the package use a random number?** We say yes, once for each hedger. Without one, two hedgers with the same settings can't tell their requests and attempts apart. The price is that a program has to grant `may use Random.bytes`. The other way is for each caller to pass a name, which fails silently if two pass the same one.
 
 ## Rules that must always hold
 1. My request settles once, and nothing that's reported afterward changes the result or launches anything.
@@ -14,6 +14,7 @@
 6. However long things have been quiet, a burst of backups is no larger than my cap plus what new requests earn meanwhile, rounded up.
 7. My alternatives are tried in order, each at most once, and a backup isn't launched before its delay is up unless an attempt has failed. They stay as I gave them, even after the request settles.
 8. A reply to one request never wins, fails or changes another, even if they have different hedgers.
+9. Only the hedger that opened my request pays for its backups, earns allowance from it or learns its latency.
 
 ## Other rules
 - A call launches at most one attempt, and the delay runs from the last launch. So a late call doesn't set off several backups at once.

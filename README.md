@@ -6,7 +6,7 @@ It reads no clock and sends nothing. You give it your alternatives, of any type,
 **Only hedge requests that are safe to repeat.** An attempt that's canceled may still have taken effect.
 
 ## Using it
-Add the package with `stet add DIR acme/hedge`, where DIR is this folder. Below its entry in your package.stet, add the line `may use Random.bytes`. Each hedger draws one random number when it's made, to tell its attempts from another hedger's.
+Add the package with `stet add DIR acme/hedge`, where DIR is this folder. Below its entry in your package.stet, add the line `may use Random.bytes`. Each hedger draws one random number when it's made, to tell its requests and attempts from another hedger's.
 
 ```stet
 import acme/hedge { Hedger, Request, Step }
@@ -47,13 +47,13 @@ For real calls, start from [demo/main.stet](demo/main.stet), where 100 tasks sha
 |-|-|
 | `Hedger<T>(delay, share, burst)` | Makes a hedger for alternatives of type T. |
 | `hedger.open(alternatives, deadline)` | Makes a request, which you own. For no deadline, pass `MonotonicTime.distant_future()`. |
-| `hedger.poll(edit request, now)` | Returns a step. Call it to start the request, and then when a step says to. |
-| `hedger.report(edit request, attempt, outcome, now)` | Takes `:succeeded` or `:failed`, and returns a step. It fails with `WrongRequest` if the attempt is another request's, whichever hedger opened that. |
+| `hedger.poll(edit request, now)` | Returns a step. Call it to start the request, and then when a step says to. It fails with `WrongHedger` if another hedger opened the request. |
+| `hedger.report(edit request, attempt, outcome, now)` | Takes `:succeeded` or `:failed`, and returns a step. It fails with `WrongHedger` as `poll` does, and with `WrongRequest` if the attempt is another request's, whichever hedger opened that. |
 | `request.abandon()` | Gives up, and returns a step that cancels what's running. |
 | `request.id()`, `request.ending()` | The id is also each attempt's `request`, for routing replies. |
 | `hedger.attempts()`, `backups()`, `allowance()`, `delay()` | Return figures for monitoring. |
 
-A request ends as `:won(attempt)`, `:timed_out`, or `:failed` with the reason `:exhausted`, `:over_budget` or `:abandoned`. Report an answer that no other alternative would improve on, such as "not found", as a success. Ids are per hedger, so keep a separate table of requests for each. Use a request only with the hedger that opened it, or its attempts are charged to the wrong budget.
+A request ends as `:won(attempt)`, `:timed_out`, or `:failed` with the reason `:exhausted`, `:over_budget` or `:abandoned`. Report an answer that no other alternative would improve on, such as "not found", as a success. Ids are per hedger, so keep a separate table of requests for each. If you replace a hedger, keep the old one until its requests have settled, or abandon them.
 
 ### The budget
 Every attempt after a request's first is a backup, **even one that replaces a failure**. `share` is from 0 to just under 1, and counts backups among all attempts: at 0.1, nine first attempts earn one backup. The budget starts empty and saves up at most `burst` backups. If nothing is running and there's no allowance for the next alternative, the request fails at once as `:over_budget`.
@@ -68,7 +68,7 @@ Recording a latency takes time in proportion to the window. A whole request cost
 ## What's proved
 - A request settles at most once, and after that no call changes it, launches anything or cancels anything.
 - An attempt wins exactly when it's still running and you report its success before the deadline.
-- No two requests of a hedger have the same id, and a request refuses an attempt that has a different id or a different hedger's tag. A refusal changes nothing, and a request never refuses an attempt that it launched.
+- No two requests of a hedger have the same id, and a request refuses an attempt that has a different id or a different hedger's tag. A hedger refuses a request that has a different hedger's tag, so each launch is charged to the hedger that opened its request. A refusal changes nothing, and an attempt that's reported to its own request and hedger is never refused.
 - The step that settles a request cancels each attempt that's still running, once. Nothing else is ever canceled, so the winner never is.
 - A poll or a report at or after the deadline ends an open request as timed out, and you're never told to call later than that. Unless you abandon it, a request fails only when nothing is running and nothing more can be launched, and it never waits with nothing running. If it has alternatives, nothing answers and you call just when you're told to, it times out at its deadline after a finite number of calls.
 - No call changes a request's alternatives. They're launched in order, each at most once. While a request goes on, a backup is launched exactly when there's allowance and either `delay()` has passed since the last launch or an attempt has failed since. If the budget refuses it, you're told to call again when the request is twice as old, at least 1 ms later and no later than the deadline.
@@ -84,11 +84,10 @@ The rules for one call are in hedge.stet and core/rules.stet, and those for any 
 - They're about what you're told to do. Launching, canceling and calling on time are up to you.
 - The time is the latest one that you've given for that request.
 - They're checked for alternatives of type Int, and the code that decides never sees an alternative.
-- Nothing detects a request that's used with a hedger that didn't open it.
 
 ## What's only tested
 - That two hedgers have different tags. A tag is 63 random bits, so two match about once in 9 × 10^18.
-- The defaults of `window` and `min_samples`, the figure that `allowance()` returns, and the words that endings and `WrongRequest` print.
+- The defaults of `window` and `min_samples`, the figure that `allowance()` returns, and the words that endings and failures print.
 - That your code can't copy a hedger or a request, edit a request's alternatives or forge an attempt. The compiler refuses those, and test/user.sh checks that it still does.
 - The example above, and the demo, whose tests have several tasks share a hedger.
 

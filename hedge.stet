@@ -33,7 +33,7 @@ pub type Step = race.Step
 // Holds the budget and the latencies that its requests share. T is the type of an alternative, such
 // as an address. It's unique because a copy would spend the same allowance again.
 pub unique type Hedger<T: Owned> {
-  // Tells its attempts from another hedger's, whose requests have the same ids.
+  // Tells its requests and attempts from another hedger's, which have the same ids.
   internal readonly tag: Int,
   internal readonly budget: Budget,
   internal readonly pacer: Pacer,
@@ -63,6 +63,13 @@ pub unique type Request<T: Owned> {
   // An attempt's index always finds the alternative that the user put there.
   claim @race.alternatives == @alternatives.size
   claim every method { identical(@alternatives, old @alternatives) }
+
+// A request was given to a hedger that didn't open it.
+pub data WrongHedger { request: Int }
+
+WrongHedger is Shown {
+  fn text(self) -> Text { "request {@request} was opened by another hedger" }
+}
 
 // An attempt was reported to a request that didn't launch it.
 pub data WrongRequest { request: Int, attempt: Attempt }
@@ -104,33 +111,45 @@ pub fn Hedger.open(edit self, take alternatives: List<T>, deadline: MonotonicTim
 
 // Tells a request the time. Call it once the request is open, and then whenever a step says to.
 // Extra calls do no harm.
-pub fn Hedger.poll(edit self, edit request: Request<T>, now: MonotonicTime) -> Step {
+pub fn Hedger.poll(edit self, edit request: Request<T>, now: MonotonicTime) -> Step
+    fails WrongHedger {
   spec before = old request.race
 
   claim identical(request.alternatives, old request.alternatives)
-  claim rules.settles_once(before, request.race, result)
-  claim result.next is not :settled(:won(_))
-  claim rules.cancels_the_rest(before, request.race, result, reported: none)
-  claim rules.ends_in_time(before, request.race, @budget, result, now)
-  claim rules.launches_in_order(before, request.race, result)
-  claim rules.pays_for_launch(old @budget, @budget, result)
-  claim rules.launches_when_due(
-    before,
-    request.race,
-    old @budget,
-    result,
-    old @delay(),
-    has_failed: false,
-  )
-  claim rules.sleeps_by_age(before, request.race, result)
-  claim rules.samples_first_attempt(
-    old @pacer,
-    @pacer,
-    rules.is_first_running(before),
-    request.race,
-    result,
-  )
+  claim fails == (before.hedger != @tag)
+  claim if fails {
+    identical(self, old self) and identical(request, old request)
+  }
 
+  claim if succeeds {
+    rules.settles_once(before, request.race, result)
+      and result.next is not :settled(:won(_))
+      and rules.cancels_the_rest(before, request.race, result, reported: none)
+      and rules.ends_in_time(before, request.race, @budget, result, now)
+      and rules.launches_in_order(before, request.race, result)
+      and rules.pays_for_launch(old @budget, @budget, result)
+      and rules.launches_when_due(
+        before,
+        request.race,
+        old @budget,
+        result,
+        old @delay(),
+        has_failed: false,
+      )
+      and rules.sleeps_by_age(before, request.race, result)
+  }
+
+  claim if succeeds {
+    rules.samples_first_attempt(
+      old @pacer,
+      @pacer,
+      rules.is_first_running(before),
+      request.race,
+      result,
+    )
+  }
+
+  @check_owns(request)
   step = request.race.poll(edit @budget, @delay(), now)
   @learn(request.race, step)
   step
@@ -145,15 +164,17 @@ pub fn Hedger.report(
   attempt: Attempt,
   outcome: Outcome,
   now: MonotonicTime,
-) -> Step fails WrongRequest {
+) -> Step fails WrongHedger | WrongRequest {
   spec before = old request.race
   spec is_news = before.running.has(attempt)
 
   claim identical(request.alternatives, old request.alternatives)
   claim fails
-    == (attempt.hedger != before.hedger
+    == (before.hedger != @tag
+      or attempt.hedger != before.hedger
       or attempt.request != before.id
       or attempt.index >= before.launched)
+  claim (fails WrongHedger) == (before.hedger != @tag)
   claim if fails {
     identical(self, old self) and identical(request, old request)
   }
@@ -188,10 +209,16 @@ pub fn Hedger.report(
     )
   }
 
+  @check_owns(request)
   if not request.race.has_launched(attempt) { fail WrongRequest { request: request.id(), attempt } }
   step = request.race.report(edit @budget, @delay(), attempt, outcome, now)
   @learn(request.race, step)
   step
+}
+
+// Another hedger's request would get around its own budget, and spend this one.
+fn Hedger.check_owns(self, request: Request<T>) fails WrongHedger {
+  if request.race.hedger != @tag { fail WrongHedger { request: request.id() } }
 }
 
 // A request gives at most one sample, in the step that settles it.

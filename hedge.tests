@@ -240,9 +240,11 @@ test "a request can't get a backup from another hedger's budget" {
   var strict = Hedger<Text>(:fixed(10ms), share: 0, burst: 0), generous = hedger_with(5)
   var request = strict.open(["a", "b"], at(1s))
   a = launched(strict.poll(edit request, at(0ms)))
-  _ = generous.report(edit request, a, :failed, at(1ms)) catch _ {}
+  expect generous.report(edit request, a, :failed, at(1ms)) fails WrongHedger { request: 1 }
+  expect generous.poll(edit request, at(10ms)) fails WrongHedger { request: 1 }
   expect generous.backups() == 0
   expect told(strict.report(edit request, a, :failed, at(1ms))) == "over_budget"
+  expect "{WrongHedger { request: 1 }}" == "request 1 was opened by another hedger"
 }
 
 test "hedgers' tags differ, and are drawn from 63 bits" {

@@ -134,29 +134,30 @@ pub fn one_request(
   events: [Event],
 ) -> History {
   // The caller never gets two answers, and always gets one if it gives up.
-  claim result.endings.size <= 1
-  claim if events.any(event => event is :abandon) { result.endings.size == 1 }
+  claim succeeds and result.endings.size <= 1
+  claim succeeds and if events.any(event => event is :abandon) { result.endings.size == 1 }
 
   // No alternative is skipped or tried twice, and every attempt has one.
-  claim result.launched.size <= alternatives.size
-  claim every i in 0..result.launched.size { result.launched[i].index == i }
+  claim succeeds and result.launched.size <= alternatives.size
+  claim succeeds and every i in 0..result.launched.size { result.launched[i].index == i }
 
   // No work is left running afterward, and none is canceled early, twice or once it has ended.
-  claim every attempt: Attempt {
+  claim succeeds and every attempt: Attempt {
     result.canceled.has(attempt)
       == (result.endings.size == 1
         and result.launched.has(attempt)
         and not result.reported.has(attempt))
   }
 
-  claim every i in 0..result.canceled.size {
+  claim succeeds and every i in 0..result.canceled.size {
     every j in 0..i { result.canceled[i] != result.canceled[j] }
   }
 
   // The winner is one of its own attempts, and the caller is never told to cancel it.
-  claim if result.endings.first() is some(:won(winner)) {
-    result.launched.has(winner) and not result.canceled.has(winner)
-  }
+  claim succeeds
+    and if result.endings.first() is some(:won(winner)) {
+      result.launched.has(winner) and not result.canceled.has(winner)
+    }
 
   var request = hedger.open(copy alternatives, deadline), history = History {}
   for event in events {
@@ -204,7 +205,7 @@ pub fn unanswered(
 
   // The caller never hangs, spins or oversleeps, and the request isn't cut short.
   claim terminates
-  claim result.0 == :timed_out and result.1 == max(start, deadline)
+  claim succeeds and result.0 == :timed_out and result.1 == max(start, deadline)
 
   var request = hedger.open(copy alternatives, deadline), now = start
   loop {
@@ -256,7 +257,7 @@ fn make_call(edit hedger: Hedger<Int>, edit requests: List<Request<Int>>, call: 
     }
     :poll(which, now) => {
       edit request = requests.get(which) else return none
-      hedger.poll(edit request, now)
+      hedger.poll(edit request, now) catch _ { return none }
     }
     :report(which, attempt, outcome, now) => {
       edit request = requests.get(which) else return none

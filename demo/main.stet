@@ -2,7 +2,7 @@
 // the reads took. To hedge calls of your own, copy `hedged_read` and its helpers, and replace
 // Replicas.
 
-import hedge { Adaptive, Attempt, Ending, Hedger, Share }
+import hedge { Adaptive, Attempt, Ending, Hedger, Request, Share, Step }
 import queue { Queue }
 import tasks
 
@@ -59,7 +59,7 @@ fn drive(
   next_reply: fn() -> tasks.Next<Reply>,
 ) -> Text {
   var request = Hedging.open(replicas, Clock.monotonic() + timeout)
-  var step = Hedging.poll(edit request, Clock.monotonic())
+  var step = poll(edit request)
   loop {
     if step.launch is some(attempt) {
       launch(Job { attempt, host: request.alternatives[attempt.index] })
@@ -81,9 +81,13 @@ fn drive(
     } else if tasks.is_canceled() {
       step = request.abandon()
     } else {
-      step = Hedging.poll(edit request, Clock.monotonic())
+      step = poll(edit request)
     }
   }
+}
+
+fn poll(edit request: Request<Text>) -> Step {
+  Hedging.poll(edit request, Clock.monotonic()) catch e { panic("{e}") }
 }
 
 // Most reads take 5 to 15 ms, but one in forty stalls.
