@@ -52,6 +52,19 @@ test "twelve late requests get only the burst" with Hedging = Hedger<Text>(:fixe
   expect Replicas.read.calls.size == 14
 }
 
+test "reads that are out of time before they start earn no backups"
+    with Hedging = Hedger<Text>(:fixed(10ms), share: 0.1, burst: 5) {
+  sim.set_max_delay(0ms)
+  for _ in 0..9 {
+    expect tasks.limit_waits(0s, () => hedged_read(["quick"], "k", 1s)) fails ReadFailed {
+      ending: :failed(:abandoned),
+    }
+  }
+
+  expect hedged_read(["slow", "quick"], "k", 1s) == "k from slow"
+  expect Replicas.read.calls.size == 1
+}
+
 test "the demo shows backups cutting the tail" {
   sim.set_max_delay(0ms)
   var stdout = FakeStdout.new()
