@@ -65,6 +65,40 @@ test "reads that are out of time before they start earn no backups"
   expect Replicas.read.calls.size == 1
 }
 
+// A read of up to three hosts, by a caller who may give up sooner than its timeout.
+type Host = quick | slow | stuck | broken
+
+table Limit | time: Duration {
+  expired   | 0s
+  tiny      | 2ms
+  short     | 10ms
+  medium    | 50ms
+  long      | 1s
+}
+
+data Read { hosts: (Host?, Host?, Host?), timeout: Limit, patience: Limit }
+
+test "the budget counts just what the replicas receive" (reads: [Read; 8])
+    with Hedging = Hedger<Text>(:fixed(10ms), share: 0.4, burst: 2) {
+  sim.set_max_delay(0ms)
+  _ = tasks.map_index(reads.size, n => {
+    Read { hosts: (a, b, c), timeout, patience } = reads[n]
+    names = [a, b, c].filter_map(host => host.map(it => "{it}"))
+    tasks.limit_waits(
+      patience.time,
+      () => hedged_read(names, "{n}", timeout.time),
+    ) catch ReadFailed(_) {
+      ""
+    }
+  })
+
+  // Each read has its own key, so the rest of the calls are backups.
+  received = Replicas.read.calls
+  first_attempts = Set.of(received.map(call => call.args.key)).size
+  expect first_attempts == Hedging.attempts() - Hedging.backups()
+  expect received.size - first_attempts == Hedging.backups()
+}
+
 test "the demo shows backups cutting the tail" {
   sim.set_max_delay(0ms)
   var stdout = FakeStdout.new()
