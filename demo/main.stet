@@ -59,7 +59,7 @@ fn drive(
   next_reply: fn() -> tasks.Next<Reply>,
 ) -> Text {
   var request = Hedging.open(replicas, Clock.monotonic() + timeout)
-  var step = poll(edit request)
+  var step = poll_or_abandon(edit request)
   loop {
     if step.launch is some(attempt) {
       launch(Job { attempt, host: request.alternatives[attempt.index] })
@@ -78,15 +78,15 @@ fn drive(
       }
 
       if step.next is :settled(:won(_)) and reply.value is some(value) { return value }
-    } else if tasks.is_canceled() {
-      step = request.abandon()
     } else {
-      step = poll(edit request)
+      step = poll_or_abandon(edit request)
     }
   }
 }
 
-fn poll(edit request: Request<Text>) -> Step {
+// A canceled task can't send anything, and an attempt that isn't sent mustn't earn allowance.
+fn poll_or_abandon(edit request: Request<Text>) -> Step {
+  if tasks.is_canceled() { return request.abandon() }
   Hedging.poll(edit request, Clock.monotonic()) catch e { panic("{e}") }
 }
 
