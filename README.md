@@ -68,7 +68,7 @@ Recording a latency takes time in proportion to the window. A whole request cost
 ## What's proved
 - A request settles at most once, and after that no call changes it, launches anything or cancels anything.
 - An attempt wins exactly when it's still running and you report its success before the deadline.
-- No two requests of a hedger have the same id, and a request refuses an attempt that has a different id or a different hedger's tag. A hedger refuses a request that has a different hedger's tag, so each launch is charged to the hedger that opened its request. A refusal changes nothing, and an attempt that's reported to its own request and hedger is never refused.
+- No two requests of a hedger have the same id, and each attempt carries its request's. A request refuses an attempt that has a different id or a different hedger's tag. A hedger refuses a request that has a different hedger's tag, so each launch is charged to the hedger that opened its request. A refusal changes nothing, and an attempt that's reported to its own request and hedger is never refused.
 - The step that settles a request cancels each attempt that's still running, once. Nothing else is ever canceled, so the winner never is.
 - A poll or a report at or after the deadline ends an open request as timed out, and you're never told to call later than that. Unless you abandon it, a request fails only when nothing is running and nothing more can be launched, and it never waits with nothing running. If it has alternatives, nothing answers and you call just when you're told to, it times out at its deadline after a finite number of calls.
 - No call changes a request's alternatives. They're launched in order, each at most once. While a request goes on, a backup is launched exactly when there's allowance and either `delay()` has passed since the last launch or an attempt has failed since. If the budget refuses it, you're told to call again when the request is twice as old, at least 1 ms later and no later than the deadline.

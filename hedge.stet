@@ -43,6 +43,9 @@ pub unique type Hedger<T: Owned> {
   claim every method except [open] { @opened == old @opened }
   claim every method { @tag == old @tag }
 
+  // Only the calls that launch attempts touch the budget, so nothing can refill or replace it.
+  claim every method except [poll, report] { identical(@budget, old @budget) }
+
   // It keeps the delay that the user chose, and as many samples as they asked for.
   claim every method { rules.setting(@pacer) == rules.setting(old @pacer) }
   claim if @pacer is :adaptive(options, samples) { samples.window == options.window }
@@ -59,6 +62,12 @@ pub unique type Request<T: Owned> {
   claim if @race.ending is none {
     @race.has_first_failed == (@race.launched > 0 and not rules.is_first_running(@race))
   }
+
+  // It can't be started over, which would settle it twice or try its alternatives again.
+  claim every method {
+    if (old @race).ending is not none { identical(@race, old @race) }
+  }
+  claim every method { @race.launched == (old @race).launched }
 
   // An attempt's index always finds the alternative that the user put there.
   claim @race.alternatives == @alternatives.size
@@ -98,7 +107,8 @@ pub fn Hedger.new(delay: Delay, share: Share, burst: u32) -> Hedger<T> uses Rand
 
 // Makes a request that tries the alternatives in order. Its first `poll` launches the first one.
 pub fn Hedger.open(edit self, take alternatives: List<T>, deadline: MonotonicTime) -> Request<T> {
-  claim result.id() == @opened and @opened == old @opened + 1 and result.race.hedger == @tag
+  claim result.id() == @opened and @opened == old @opened + 1
+  claim result.race.id == @opened and result.race.hedger == @tag
   claim result.race.launched == 0 and result.ending() is none
   claim result.race.alternatives == (old alternatives).size and result.race.deadline == deadline
   claim identical(result.alternatives, old alternatives)
