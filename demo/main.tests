@@ -45,6 +45,23 @@ test "tasks that all want a backup at once share one budget" {
   })
 }
 
+test "whatever fails, a read gets its own value or none, and the replicas get no extra backups" {
+  simulate(() => {
+    with Hedging = Hedger<Text>(:fixed(10ms), share: 0.25, burst: 2) {
+      values = tasks.map_index(12, n => {
+        some(hedged_read(["slow", "quick"], "{n}", 1s)) catch ReadFailed(_) { none }
+      })
+
+      for n, value in values {
+        if value is some(text) { expect text == "{n} from slow" or text == "{n} from quick" }
+      }
+
+      expect Replicas.read.calls.count(call => call.args.host == "quick") <= Hedging.backups()
+      expect Hedging.backups() * 4 <= Hedging.attempts()
+    }
+  })
+}
+
 test "twelve late requests get only the burst" with Hedging = Hedger<Text>(:fixed(10ms), 0.25, 2) {
   sim.set_max_delay(0ms)
   values = tasks.map_index(12, n => hedged_read(["slow", "quick"], "{n}", 1s))
