@@ -3,6 +3,9 @@
 ## Open questions
 - **Is an attempt that replaces a failed one a backup?** We say yes: every attempt after a request's first is paid for from the budget, so an outage can't multiply the traffic. The price is that a request can fail with alternatives untried, and its ending then says `over_budget`.
 - **Does a success win if it's reported at or after the deadline, before the hedger has been told that the time is up?** We say no. The request ended at its deadline, so the result doesn't depend on whether the timer or the reply was handled first.
+- **Should a hedger refuse a request that another one opened?** We say yes, since it would get around its own budget. The price is that `poll` can fail, and that a hedger that replaces another can't finish its requests. The other way is to charge whichever hedger is called.
+- **What latency does an attempt have if a short deadline cuts it off?** We count it for as long as it ran, so it passes for a quick one. If every reply takes 50 ms and three requests in five have a 1 ms deadline, the median delay is 1 ms, and healthy requests use up the backups. The other way is to leave out timeouts that are shorter than the current delay, or to estimate the percentile as a survival curve does.
+- **Should a slow first attempt count if it's abandoned, or fails before the deadline?** We say no, since a quick failure would drag the delay down and `abandon` takes no time or hedger. But then a stall is forgotten if the caller's own timeout ends it: with one attempt in ten stalling and the rest taking 5 ms, the 95th percentile is 5 ms. The other way is to count one that has outlasted its delay.
 - **May the package use a random number?** We say yes, once for each hedger. Without one, two hedgers with the same settings can't tell their requests and attempts apart. The price is that a program has to grant `may use Random.bytes`. The other way is for each caller to pass a name, which fails silently if two pass the same one.
 
 ## Rules that must always hold

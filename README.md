@@ -61,7 +61,7 @@ Every attempt after a request's first is a backup, **even one that replaces a fa
 ### The delay
 `:fixed(20ms)` always waits that long. `:adaptive(Adaptive { percentile: 95, max_delay: 100ms })` waits for that percentile of the last 1,000 latencies (`window`). It never waits longer than `max_delay`, which it also uses until it has 20 latencies (`min_samples`) or a full window.
 
-A latency is how long a request's first attempt ran, until it won, lost or timed out. Timing only the winners would hide the slow attempts, and drag the delay down. Abandoned requests and first attempts that fail before the deadline aren't counted.
+A latency is how long a request's first attempt ran, until it won, lost or timed out. Timing only the winners would hide the slow attempts, and drag the delay down. Abandoned requests and first attempts that fail before the deadline aren't counted. So end stalled requests by their deadline, and not by a shorter timeout of your own. Give requests whose deadlines are shorter than a usual reply their own hedger, or their timeouts pass for quick replies.
 
 Recording a latency takes time in proportion to the window. A whole request cost about 0.2 µs with the default window, and about 20 µs with one of 100,000. A report takes time in proportion to its request's running attempts.
 
@@ -71,7 +71,7 @@ Recording a latency takes time in proportion to the window. A whole request cost
 - No two requests of a hedger have the same id, and each attempt carries its request's. A request refuses an attempt that has a different id or a different hedger's tag. A hedger refuses a request that has a different hedger's tag, so each launch is charged to the hedger that opened its request. A refusal changes nothing, and an attempt that's reported to its own request and hedger is never refused.
 - The step that settles a request cancels each attempt that's still running, once. Nothing else is ever canceled, so the winner never is.
 - A poll or a report at or after the deadline ends an open request as timed out, and you're never told to call later than that. Unless you abandon it, a request fails only when nothing is running and nothing more can be launched, and it never waits with nothing running. If it has alternatives, nothing answers and you call just when you're told to, it times out at its deadline after a finite number of calls.
-- No call changes a request's alternatives. They're launched in order, each at most once. While a request goes on, a backup is launched exactly when there's allowance and either `delay()` has passed since the last launch or an attempt has failed since. If the budget refuses it, you're told to call again when the request is twice as old, at least 1 ms later and no later than the deadline.
+- No call changes a request's alternatives. They're launched in order, each at most once. While a request goes on, a backup is launched exactly when there's allowance and either the delay has passed since the last launch or an attempt has failed since. That delay is what `delay()` returned at the launch. If the budget refuses it, you're told to call again when the request is twice as old, at least 1 ms later and no later than the deadline.
 - Over any calls on any requests, backups never exceed the share of attempts launched. In any stretch of calls, they exceed what that stretch earned by less than `burst + 1`, and with no first attempts there are at most `burst`. `attempts()` and `backups()` count exactly what you were told to launch.
 - A fixed delay is always the one that you chose. An adaptive one is `max_delay` until it has enough samples, and then their exact nearest-rank percentile, or `max_delay` if that's shorter.
 - The step that settles a request adds its first attempt's latency to the window, unless that attempt failed before the deadline or was never launched, or the request was abandoned. No other call adds a sample, and only the oldest is ever dropped.
@@ -83,12 +83,13 @@ The rules for one call are in hedge.stet and core/rules.stet, and those for any 
 ### Where the proofs stop
 - They're about what you're told to do. Launching, canceling and calling on time are up to you.
 - The time is the latest one that you've given for that request.
+- The percentile is exact for the samples, which needn't match your service's true latencies (see The delay).
 - They're checked for alternatives of type Int, and the code that decides never sees an alternative.
 
 ## What's only tested
 - That two hedgers have different tags. A tag is 63 random bits, so two match about once in 9 × 10^18.
 - The defaults of `window` and `min_samples`, the figure that `allowance()` returns, and the words that endings and failures print.
 - That your code can't copy a hedger or a request, edit a request's alternatives or forge an attempt. The compiler refuses those, and test/user.sh checks that it still does.
-- The example above, and the demo, whose tests have several tasks share a hedger.
+- The example above, and the demo, whose tests have several tasks share a hedger, and compare its counts with what the replicas receive.
 
 The whole hedger is also compared with a slow model over random calls. A setting that's out of range is refused by its type, when your program is built or else at run time.

@@ -130,8 +130,9 @@ pub fn Race.has_launched(self, attempt: Attempt) -> Bool {
 // launched.
 //
 // If a backup won or the deadline came, the true latency is longer, but this still ranks the
-// attempt among the slow ones. Timing only the winners would leave those out, and drag the
-// percentile down until healthy requests were hedged. A quick failure would do the same.
+// attempt among the slow ones, unless its deadline was shorter than the delay. Timing only the
+// winners would leave those out, and drag the percentile down until healthy requests were hedged. A
+// quick failure would do the same.
 pub fn Race.first_latency(self) -> Wait? {
   if @launched == 0 or @has_first_failed { return none }
   min(@now, @deadline) - @started
