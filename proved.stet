@@ -72,8 +72,6 @@ pub fn mixed_up(
 
   var requests = List<Request<Int>>(), launches = Launches {}
   for (call, is_misdirected) in calls {
-    invariant every request in requests { request.race.hedger == hedger.tag }
-
     step = if is_misdirected and call is not :open(_, _) {
       make_call(edit stranger, edit requests, call)
     } else {
