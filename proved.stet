@@ -231,13 +231,13 @@ pub fn reply_and_timer(
 ) {
   proved require identical(hedger, twin_hedger) and identical(request, twin_request)
   require now >= request.race.deadline
+  require request.race.hedger == hedger.tag and request.race.has_launched(attempt)
 
   // Which is handled first changes neither the result, the budget nor what the delay learns.
-  claim if succeeds {
-    request.ending() == twin_request.ending()
-      and identical(hedger.budget, twin_hedger.budget)
-      and rules.samples(hedger.pacer) == rules.samples(twin_hedger.pacer)
-  }
+  claim succeeds
+  claim request.ending() is not none and request.ending() == twin_request.ending()
+  claim identical(hedger.budget, twin_hedger.budget)
+  claim rules.samples(hedger.pacer) == rules.samples(twin_hedger.pacer)
 
   _ = hedger.report(edit request, attempt, outcome, now)
   _ = hedger.poll(edit request, now)
