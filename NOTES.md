@@ -1,23 +1,21 @@
 # Notes
 
 ## Open questions
-- **Is an attempt that replaces a failed one a backup?** We say yes: every attempt after a request's first is paid for from the budget, so an outage can't multiply the traffic. The price is that a request can fail with alternatives untried, and its ending then says `over_budget`.
-- **Does a success win if it's reported at or after the deadline, before the hedger has been told that the time is up?** We say no. The request ended at its deadline, so the result doesn't depend on whether the timer or the reply was handled first.
-- **Should a hedger refuse a request that another one opened?** We say yes, since it would get around its own budget. The price is that `poll` can fail, and that a hedger that replaces another can't finish its requests. The other way is to charge whichever hedger is called.
-- **What latency does an attempt have if a short deadline cuts it off?** We count it for as long as it ran, so it passes for a quick one. If every reply takes 50 ms and three requests in five have a 1 ms deadline, the median delay is 1 ms, and healthy requests use up the backups. The other way is to leave out timeouts that are shorter than the current delay, or to estimate the percentile as a survival curve does.
-- **Should a slow first attempt count if it's abandoned, or fails before the deadline?** We say no, since a quick failure would drag the delay down and `abandon` takes no time or hedger. But then a stall is forgotten if the caller's own timeout ends it: with one attempt in ten stalling and the rest taking 5 ms, the 95th percentile is 5 ms. The other way is to count one that has outlasted its delay.
-- **May the package use a random number?** We say yes, once for each hedger. Without one, two hedgers with the same settings can't tell their requests and attempts apart. The price is that a program has to grant `may use Random.bytes`. The other way is for each caller to pass a name, which fails silently if two pass the same one.
+None.
 
 ## Rules that must always hold
 1. My request settles once, and nothing that's reported afterward changes the result or launches anything.
-2. The first success that I report before the deadline is the only winner.
+2. The first success that I report before the deadline is the only winner. One at or after the deadline never wins, even if the hedger hasn't yet been told that the time is up.
 3. When my request settles, each attempt that's still running is canceled exactly once, and no other attempt ever is.
 4. A request that nothing answers still ends: in failure once nothing is running and nothing more can be launched, or else at its deadline. I'm never told to sleep past that.
-5. Across all my requests, at every moment, backups are at most my chosen share of the attempts launched.
+5. Across all my requests, at every moment, backups are at most my chosen share of the attempts launched. Every attempt after a request's first is a backup, wherever it stands in my list, and even if it replaces a failure.
 6. However long things have been quiet, a burst of backups is no larger than my cap plus what new requests earn meanwhile, rounded up.
-7. My alternatives are tried in order, each at most once, and a backup isn't launched before its delay is up unless an attempt has failed. They stay as I gave them, even after the request settles.
-8. A reply to one request never wins, fails or changes another, even if they have different hedgers.
-9. Only the hedger that opened my request pays for its backups, earns allowance from it or learns its latency.
+7. Each launch takes the earliest of my untried alternatives that isn't resting, or the earliest of them if all are. Each is tried at most once, and a backup isn't launched before its delay is up unless an attempt has failed. They stay as I gave them, even after the request settles.
+8. A reply to one request never wins, fails or changes another, even if they have different hedgers. Requests affect each other only through their hedger's budget, delay and record of each name.
+9. Only the hedger that opened my request pays for its backups, earns allowance from it or learns its latency and its attempts' results. Any other refuses it.
+10. While a name stays sick, it's launched ahead of an untried well one at most once per rest, however many requests are under way.
+11. Sickness changes only which alternative is launched, never whether or when. Even if all are sick my request is tried, and it's exhausted only when every alternative has failed.
+12. Memory may grow with the number of names, but not with the number of requests served.
 
 ## Other rules
 - A call launches at most one attempt, and the delay runs from the last launch. So a late call doesn't set off several backups at once.
@@ -28,3 +26,19 @@
 - Only an attempt's first report counts, so one that has failed can't go on to win.
 - An attempt that reports at or after the deadline has ended, so it isn't canceled. Whatever it reports, it counts as having timed out.
 - An adaptive delay is read when an attempt is launched. A later change to it doesn't move a backup that's already scheduled.
+- Whichever attempt a request launches first earns allowance, needs none and supplies the latency. Passing over an alternative costs nothing.
+- An attempt earns its name a strike if it reports failure before the deadline. So does one that's still running when its request is won by another or times out, if it had run for at least the delay read at its launch. Running time stops at the deadline, and an attempt that reports at or after it counts as still running then.
+- A win clears its name's strikes. Abandoning, a repeated report and a report after settling count for nothing.
+- A step's results are taken in launch order. So if a request has one name twice, the first attempt's strike can make it sick before the second's win is looked at, and that win then doesn't count.
+- A failure's strike is counted before the same call chooses its replacement.
+- At the strike limit a name is sick, and rests from that call's time as its request counts time, even if that's past the deadline. More strikes change nothing, and only a win makes it well.
+- An attempt counts neither way if its name has fallen sick or recovered since its launch, though it can still win its request.
+- A rest is over at exactly its end, by the time of the request that's choosing. Launching a sick name whose rest is over is a trial, which starts a new rest at once. Launching one that's resting leaves its rest unchanged.
+- Names are compared and sorted byte by byte, and are read once, when the request is opened.
+
+## Limits that the owner has accepted
+- A request can fail as `over_budget` with alternatives untried, since replacing a failure takes allowance.
+- A hedger that replaces another can't finish its requests.
+- A first attempt that a short deadline cuts off counts for as long as it ran, so it passes for a quick one and can lower an adaptive delay.
+- A slow first attempt gives no latency if it's abandoned or fails before the deadline, which can lower the delay too.
+- Each hedger draws one random number, so a program has to grant `may use Random.bytes`.
