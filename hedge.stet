@@ -68,6 +68,7 @@ pub unique type Request<T: Owned> {
     if (old @race).ending is not none { identical(@race, old @race) }
   }
   claim every method { @race.launched == (old @race).launched }
+  claim every method { identical(@race.untried, (old @race).untried) }
 
   // An attempt's index always finds the alternative that the user put there.
   claim @race.alternatives == @alternatives.size
@@ -110,6 +111,10 @@ pub fn Hedger.open(edit self, take alternatives: List<T>, deadline: MonotonicTim
   claim result.id() == @opened and @opened == old @opened + 1
   claim result.race.id == @opened and result.race.hedger == @tag
   claim result.race.launched == 0 and result.ending() is none
+  claim every index: Size {
+    result.race.untried.has(index) == (index < (old alternatives).size)
+  }
+
   claim result.race.alternatives == (old alternatives).size and result.race.deadline == deadline
   claim identical(result.alternatives, old alternatives)
   claim result.race.now == MonotonicTime.distant_past()
@@ -136,8 +141,9 @@ pub fn Hedger.poll(edit self, edit request: Request<T>, now: MonotonicTime) -> S
       and result.next is not :settled(:won(_))
       and rules.cancels_the_rest(before, request.race, result, reported: none)
       and rules.ends_in_time(before, request.race, @budget, result, now)
-      and rules.launches_in_order(before, request.race, result)
-      and rules.pays_for_launch(old @budget, @budget, result)
+      and rules.launches_untried(before, request.race, result)
+      and rules.remembers_first(before, request.race, result)
+      and rules.pays_for_launch(old @budget, @budget, result, is_first: before.launched == 0)
       and rules.launches_when_due(
         before,
         request.race,
@@ -183,7 +189,8 @@ pub fn Hedger.report(
     == (before.hedger != @tag
       or attempt.hedger != before.hedger
       or attempt.request != before.id
-      or attempt.index >= before.launched)
+      or attempt.index >= before.alternatives
+      or before.untried.has(attempt.index))
   claim (fails WrongHedger) == (before.hedger != @tag)
   claim if fails {
     identical(self, old self) and identical(request, old request)
@@ -194,8 +201,9 @@ pub fn Hedger.report(
       and rules.first_success_wins(before, result, attempt, outcome, now)
       and rules.cancels_the_rest(before, request.race, result, reported: attempt)
       and rules.ends_in_time(before, request.race, @budget, result, now)
-      and rules.launches_in_order(before, request.race, result)
-      and rules.pays_for_launch(old @budget, @budget, result)
+      and rules.launches_untried(before, request.race, result)
+      and rules.remembers_first(before, request.race, result)
+      and rules.pays_for_launch(old @budget, @budget, result, is_first: before.launched == 0)
       and rules.launches_when_due(
         before,
         request.race,
@@ -208,8 +216,9 @@ pub fn Hedger.report(
   }
 
   claim if succeeds {
-    is_first_failing =
-      attempt.index == 0 and outcome == :failed and max(before.now, now) < before.deadline
+    is_first_failing = attempt.index == before.first
+      and outcome == :failed
+      and max(before.now, now) < before.deadline
     rules.samples_first_attempt(
       old @pacer,
       @pacer,
@@ -240,7 +249,7 @@ fn Hedger.learn(edit self, race: Race, step: Step) {
 pub fn Request.abandon(edit self) -> Step {
   claim rules.settles_once(old @race, @race, result)
   claim rules.cancels_the_rest(old @race, @race, result, reported: none)
-  claim rules.launches_in_order(old @race, @race, result) and result.launch is none
+  claim rules.launches_untried(old @race, @race, result) and result.launch is none
   claim result.next is :settled(:failed(:abandoned)) | :already_settled
 
   @race.abandon()

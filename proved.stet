@@ -48,8 +48,9 @@ pub fn any_stretch(
     invariant launches.backups * cost + hedger.budget.credit
       <= before.credit + launches.first_attempts * earning
 
-    attempt = make_call(edit hedger, edit requests, call)?.launch else continue
-    if attempt.index == 0 { launches.first_attempts += 1 } else { launches.backups += 1 }
+    is_first = is_unstarted(requests, call)
+    if make_call(edit hedger, edit requests, call)?.launch is none { continue }
+    if is_first { launches.first_attempts += 1 } else { launches.backups += 1 }
   }
 
   launches
@@ -72,14 +73,15 @@ pub fn mixed_up(
 
   var requests = List<Request<Int>>(), launches = Launches {}
   for (call, is_misdirected) in calls {
+    is_first = is_unstarted(requests, call)
     step = if is_misdirected and call is not :open(_, _) {
       make_call(edit stranger, edit requests, call)
     } else {
       make_call(edit hedger, edit requests, call)
     }
 
-    attempt = step?.launch else continue
-    if attempt.index == 0 { launches.first_attempts += 1 } else { launches.backups += 1 }
+    if step?.launch is none { continue }
+    if is_first { launches.first_attempts += 1 } else { launches.backups += 1 }
   }
 
   launches
@@ -244,6 +246,11 @@ pub fn reply_and_timer(
 
   _ = twin_hedger.poll(edit twin_request, now)
   _ = twin_hedger.report(edit twin_request, attempt, outcome, now)
+}
+
+// Returns whether the call polls a request that has launched nothing. Any other launch is a backup.
+fn is_unstarted(requests: [Request<Int>], call: Call) -> Bool {
+  call is :poll(which, _) and requests.get(which) is some(request) and request.race.launched == 0
 }
 
 // Returns the call's step, or none if it opened a request, picked no request or was refused.

@@ -3,13 +3,13 @@
 
 import ./budget { Budget }
 import ./latencies { Wait }
+import ./untried { Untried }
 
 // The shortest wait before a backup that the budget refused is considered again.
 const min_recheck = 1ms
 
 // One try at a request. `request` is the request's id, and `index` is the position of the
-// alternative that it uses. The one at index 0 is the first attempt, and the rest are backups.
-// `hedger` is the random tag of the hedger that opened the request.
+// alternative that it uses. `hedger` is the random tag of the hedger that opened the request.
 pub type Attempt { pub readonly hedger: Int, pub readonly request: Int, pub readonly index: Size }
 
 Attempt is Equal
@@ -50,9 +50,15 @@ pub type Race {
   pub readonly id: Int,
   pub readonly alternatives: Size,
   pub readonly deadline: MonotonicTime,
+  pub readonly untried: Untried,
   pub readonly launched: Size = 0,
+
+  // In the order that they were launched.
   pub readonly running: List<Attempt> = [],
   pub readonly ending: Ending? = none,
+
+  // The position of the attempt that was launched first, once there is one. The rest are backups.
+  pub readonly first: Size = 0,
   pub readonly has_first_failed: Bool = false,
 
   // The latest time that any call has given.
@@ -62,18 +68,22 @@ pub type Race {
   pub readonly started: MonotonicTime = MonotonicTime.distant_past(),
   pub readonly due: MonotonicTime = MonotonicTime.distant_past(),
 }
-  claim @launched <= @alternatives
+  claim @untried.size == @alternatives and @launched + @untried.count() == @alternatives
+  claim if @launched > 0 { @first < @alternatives and not @untried.has(@first) }
   claim every attempt in @running {
-    attempt.hedger == @hedger and attempt.request == @id and attempt.index < @launched
+    attempt.hedger == @hedger
+      and attempt.request == @id
+      and attempt.index < @alternatives
+      and not @untried.has(attempt.index)
   }
   claim every i in 0..@running.size {
-    every j in 0..i { @running[j].index < @running[i].index }
+    every j in 0..i { @running[j].index != @running[i].index }
   }
   claim if @ending is not none { @running.is_empty() }
   claim if @launched == 0 { @due <= @now } else { @started <= @now and @started < @deadline }
 
 pub fn Race.new(hedger: Int, id: Int, alternatives: Size, deadline: MonotonicTime) -> Race {
-  Race { hedger, id, alternatives, deadline }
+  Race { hedger, id, alternatives, deadline, untried: Untried(alternatives) }
 }
 
 // Brings the race up to `now`. If it launches an attempt, the next one is due `delay` later.
@@ -110,7 +120,7 @@ pub fn Race.report(
 
       // There's no reason to wait out the delay for an attempt that has failed.
       @due = @now
-      if attempt.index == 0 { @has_first_failed = true }
+      if attempt.index == @first { @has_first_failed = true }
     }
   }
 
@@ -123,7 +133,10 @@ pub fn Race.abandon(edit self) -> Step {
 }
 
 pub fn Race.has_launched(self, attempt: Attempt) -> Bool {
-  attempt.hedger == @hedger and attempt.request == @id and attempt.index < @launched
+  attempt.hedger == @hedger
+    and attempt.request == @id
+    and attempt.index < @alternatives
+    and not @untried.has(attempt.index)
 }
 
 // Returns how long the first attempt ran, unless it failed before the deadline or was never
@@ -142,14 +155,17 @@ fn Race.launch_if_due(edit self, edit budget: Budget, delay: Wait) -> Attempt? {
   proved require @ending is none and @now < @deadline
 
   if @launched == @alternatives or @now < @due { return none }
+  if @launched > 0 and not budget.try_backup() { return none }
+
+  index = @untried.choose(_ => false)
   if @launched == 0 {
     budget.count_first_attempt()
+    @first = index
     @started = @now
-  } else if not budget.try_backup() {
-    return none
   }
 
-  attempt = Attempt { hedger: @hedger, request: @id, index: @launched }
+  attempt = Attempt { hedger: @hedger, request: @id, index }
+  @untried.remove(index)
   @launched += 1
   @running.push(attempt)
   @due = @now + delay

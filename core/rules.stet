@@ -76,18 +76,22 @@ pub spec fn ends_in_time(
     }
 }
 
-pub spec fn launches_in_order(before: Race, after: Race, step: Step) -> Bool {
+// A launch uses up one alternative that hasn't been tried, and nothing else uses any up.
+pub spec fn launches_untried(before: Race, after: Race, step: Step) -> Bool {
   after.hedger == before.hedger
     and after.id == before.id
     and after.alternatives == before.alternatives
     and if step.launch is some(attempt) {
       attempt.hedger == before.hedger
         and attempt.request == before.id
-        and attempt.index == before.launched
+        and before.untried.has(attempt.index)
         and attempt.index < before.alternatives
         and after.launched == before.launched + 1
+        and every index: Size {
+          after.untried.has(index) == (index != attempt.index and before.untried.has(index))
+        }
     } else {
-      after.launched == before.launched
+      after.launched == before.launched and identical(after.untried, before.untried)
     }
 }
 
@@ -115,7 +119,7 @@ pub spec fn launches_when_due(
 // A request's age counts from its first launch. With nothing left to launch, it sleeps until its
 // deadline. If the budget refused its backup, it sleeps until it's twice as old, and at least 1 ms.
 pub spec fn sleeps_by_age(before: Race, after: Race, step: Step) -> Bool {
-  is_starting = step.launch is some(attempt) and attempt.index == 0
+  is_starting = step.launch is not none and before.launched == 0
   after.started == (if is_starting { after.now } else { before.started })
     and if step.next is :call_at(time) {
       if after.launched == after.alternatives {
@@ -129,12 +133,12 @@ pub spec fn sleeps_by_age(before: Race, after: Race, step: Step) -> Bool {
 
 // The budget counts exactly what's launched. A backup is paid for in full, and a first attempt
 // earns its share unless that would take the allowance past the burst.
-pub spec fn pays_for_launch(before: Budget, after: Budget, step: Step) -> Bool {
-  attempt = step.launch else return identical(after, before)
+pub spec fn pays_for_launch(before: Budget, after: Budget, step: Step, is_first: Bool) -> Bool {
+  if step.launch is none { return identical(after, before) }
   earned = before.credit + before.share.units
   after.share == before.share
     and after.burst == before.burst
-    and if attempt.index == 0 {
+    and if is_first {
       after.first_attempts == before.first_attempts + 1
         and after.backups == before.backups
         and after.credit == min(earned, (before.burst + 1) * (whole - before.share.units) - 1)
@@ -191,4 +195,16 @@ pub spec fn samples_first_attempt(
   }
 }
 
-pub spec fn is_first_running(race: Race) -> Bool { race.running.any(attempt => attempt.index == 0) }
+// A request's first attempt is whichever it launches first.
+pub spec fn remembers_first(before: Race, after: Race, step: Step) -> Bool {
+  after.first
+    == if before.launched == 0 and step.launch is some(attempt) {
+      attempt.index
+    } else {
+      before.first
+    }
+}
+
+pub spec fn is_first_running(race: Race) -> Bool {
+  race.running.any(attempt => attempt.index == race.first)
+}

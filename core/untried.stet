@@ -1,0 +1,49 @@
+// The positions of the alternatives that a request hasn't tried yet.
+
+// They're all those from `reached` on, and the earlier ones in `passed_over`. So a request that
+// goes in order allocates nothing here.
+pub type Untried { pub readonly size: Size, reached: Size = 0, passed_over: List<Size> = [] }
+  claim @passed_over.size <= @reached <= @size
+  claim every index in @passed_over { index < @reached }
+  claim every i in 0..@passed_over.size {
+    every j in 0..i { @passed_over[j] < @passed_over[i] }
+  }
+
+pub fn Untried.new(size: Size) -> Untried { Untried { size } }
+
+pub fn Untried.has(self, index: Size) -> Bool {
+  if index < @reached { @passed_over.has(index) } else { index < @size }
+}
+
+pub fn Untried.count(self) -> Int { @passed_over.size + (@size - @reached) }
+
+// Returns the earliest untried position that isn't to be avoided, or the earliest of all if they
+// all are.
+pub fn Untried.choose(self, should_avoid: fn(Size) -> Bool) -> Size {
+  proved require @count() > 0
+
+  for index in @passed_over {
+    if not should_avoid(index) { return index }
+  }
+
+  for index in @reached..@size {
+    if not should_avoid(index) { return index }
+  }
+
+  @passed_over.first() else @reached
+}
+
+pub fn Untried.remove(edit self, index: Size) {
+  require index < @size
+  proved require @has(index)
+
+  claim @size == old @size and @count() == (old self).count() - 1
+  claim every other: Size { @has(other) == (other != index and (old self).has(other)) }
+
+  if @passed_over.find(index) is some(position) {
+    @passed_over.remove(position)
+  } else {
+    for earlier in @reached..index { @passed_over.push(earlier) }
+    @reached = index + 1
+  }
+}
