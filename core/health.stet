@@ -1,0 +1,70 @@
+// What a hedger remembers about each name: its strikes, and whether it's sick.
+
+pub type StrikeLimit = Int where it >= 1
+pub type Rest = Duration where it > 0s
+
+pub data Policy { strike_limit: StrikeLimit, rest: Rest }
+
+// A name that's well has its strikes, and one that's sick has the end of its latest rest.
+pub type Condition = well(Size) | sick(MonotonicTime)
+
+// `era` counts the times that the name has fallen sick or recovered. An attempt's result counts
+// only in the era that it was launched in, so a record is kept even after its name recovers.
+pub data Record { condition: Condition = :well(0), era: Size = 0 }
+
+// A name that's sick, and when its rest ends. It stays sick after that, until it wins.
+pub data Sick { name: Text, rest_end: MonotonicTime }
+
+// With no policy, it takes no strikes and every name stays well.
+pub type Health { pub readonly policy: Policy?, records: Map<Text, Record> = Map() }
+
+pub fn Health.new(policy: Policy?) -> Health { Health { policy } }
+
+pub fn Health.record(self, name: Str) -> Record { @records.get(name) else Record {} }
+
+pub fn Health.is_resting(self, name: Str, now: MonotonicTime) -> Bool {
+  @record(name).condition is :sick(rest_end) and now < rest_end
+}
+
+// Takes in a launch, and returns the era that its result has to be given with.
+pub fn Health.launch(edit self, name: Str, now: MonotonicTime) -> Size {
+  record = @record(name)
+
+  // A trial starts a new rest at once, so that other requests keep away.
+  if record.condition is :sick(rest_end) and now >= rest_end and @policy is some(policy) {
+    @records[name] = Record { ..record, condition: :sick(now + policy.rest) }
+  }
+
+  record.era
+}
+
+pub fn Health.strike(edit self, name: Str, era: Size, now: MonotonicTime) {
+  policy = @policy else return
+  record = @record(name)
+  :well(strikes) = record.condition else return
+  if era != record.era { return }
+
+  @records[name] = if strikes + 1 < policy.strike_limit {
+    Record { condition: :well(strikes + 1), era }
+  } else {
+    Record { condition: :sick(now + policy.rest), era: era + 1 }
+  }
+}
+
+pub fn Health.win(edit self, name: Str, era: Size) {
+  edit record = @records.get(name) else return
+  if era != record.era { return }
+  if record.condition is :sick(_) { record.era += 1 }
+  record.condition = :well(0)
+}
+
+// Returns the sick names, sorted.
+pub fn Health.sick(self) -> List<Sick> {
+  var sick = List<Sick>()
+  for name, record in @records {
+    if record.condition is :sick(rest_end) { sick.push(Sick { name, rest_end }) }
+  }
+
+  sick.sort_with((a, b) => a.name < b.name)
+  sick
+}
