@@ -13,8 +13,9 @@ must only panic explicitly
 import clock
 import ./core/budget { Budget }
 import ./core/delay as delays { Pacer }
+import ./core/health { Health, Policy }
 import ./core/latencies
-import ./core/race { Race }
+import ./core/race { Entrant, Race }
 import ./core/rules
 
 pub type Share = budget.Share
@@ -29,14 +30,25 @@ pub type Reason = race.Reason
 pub type Ending = race.Ending
 pub type Next = race.Next
 pub type Step = race.Step
+pub type StrikeLimit = health.StrikeLimit
+pub type Rest = health.Rest
+pub type Sick = health.Sick
 
-// Holds the budget and the latencies that its requests share. T is the type of an alternative, such
-// as an address. It's unique because a copy would spend the same allowance again.
+// Settings for steering requests around alternatives that keep failing or stalling. A name that
+// earns `strike_limit` strikes with no win between them is sick, and is passed over for `rest`
+// before each trial. Alternatives that `name_of` gives equal names share one record.
+pub data Steering<T: Owned> { strike_limit: StrikeLimit, rest: Rest, name_of: fn(T) -> Text }
+
+// Holds the budget, the latencies and the names' health, which its requests share. T is the type of
+// an alternative, such as an address. It's unique because a copy would spend the same allowance
+// again.
 pub unique type Hedger<T: Owned> {
   // Tells its requests and attempts from another hedger's, which have the same ids.
   internal readonly tag: Int,
   internal readonly budget: Budget,
   internal readonly pacer: Pacer,
+  internal readonly health: Health,
+  internal readonly name_of: (fn(T) -> Text)?,
   internal readonly opened: Int = 0,
 }
   // The count gives each request its id, so going back would use one again.
@@ -92,8 +104,13 @@ WrongRequest is Shown {
 }
 
 // Backups will be at most `share` of all the attempts launched, and the allowance that's saved up
-// will pay for at most `burst` of them.
-pub fn Hedger.new(delay: Delay, share: Share, burst: u32) -> Hedger<T> uses Random.bytes {
+// will pay for at most `burst` of them. Without `steering`, alternatives are always tried in order.
+pub fn Hedger.new(
+  delay: Delay,
+  share: Share,
+  burst: u32,
+  take steering: Steering<T>? = none,
+) -> Hedger<T> uses Random.bytes {
   claim result.budget.share == share and result.budget.burst == burst and result.budget.credit == 0
   claim result.attempts() == 0 and result.backups() == 0
   claim rules.setting(result.pacer) == delay and rules.samples(result.pacer).is_empty()
@@ -103,6 +120,8 @@ pub fn Hedger.new(delay: Delay, share: Share, burst: u32) -> Hedger<T> uses Rand
     tag: clock.random_id(Int.max_value()),
     budget: Budget(share, burst),
     pacer: Pacer(delay),
+    health: Health(steering.map(it => Policy { strike_limit: it.strike_limit, rest: it.rest })),
+    name_of: steering?.name_of,
   }
 }
 
@@ -120,8 +139,14 @@ pub fn Hedger.open(edit self, take alternatives: List<T>, deadline: MonotonicTim
   claim result.race.now == MonotonicTime.distant_past()
   claim identical(@budget, old @budget) and identical(@pacer, old @pacer)
 
+  entrants: List<Entrant> = if @name_of is some(name_of) {
+    alternatives.map(alternative => Entrant { name: name_of(alternative) })
+  } else {
+    []
+  }
+
   @opened += 1
-  Request { race: Race(@tag, @opened, alternatives.size, deadline), alternatives }
+  Request { race: Race(@tag, @opened, alternatives.size, entrants, deadline), alternatives }
 }
 
 // Tells a request the time. Call it once the request is open, and then whenever a step says to.
@@ -166,7 +191,7 @@ pub fn Hedger.poll(edit self, edit request: Request<T>, now: MonotonicTime) -> S
   }
 
   @check_owns(request)
-  step = request.race.poll(edit @budget, @delay(), now)
+  step = request.race.poll(edit @budget, edit @health, @delay(), now)
   @learn(request.race, step)
   step
 }
@@ -230,7 +255,7 @@ pub fn Hedger.report(
 
   @check_owns(request)
   if not request.race.has_launched(attempt) { fail WrongRequest { request: request.id(), attempt } }
-  step = request.race.report(edit @budget, @delay(), attempt, outcome, now)
+  step = request.race.report(edit @budget, edit @health, @delay(), attempt, outcome, now)
   @learn(request.race, step)
   step
 }
@@ -270,6 +295,9 @@ pub fn Hedger.backups(self) -> Int { @budget.backups }
 
 // Returns how many backups the budget could pay for right now.
 pub fn Hedger.allowance(self) -> Int { @budget.allowance() }
+
+// Returns the names that are sick, sorted, each with the end of its latest rest.
+pub fn Hedger.sick(self) -> List<Sick> { @health.sick() }
 
 // Returns the number in this request's attempts, which no other request of its hedger has.
 pub fn Request.id(self) -> Int { @race.id }

@@ -1,7 +1,8 @@
 // The race between one request's attempts: when each is launched, and how the request ends.
-// Alternatives are only positions here, so the proofs don't depend on their type.
+// Alternatives are only positions and names here, so the proofs don't depend on their type.
 
 import ./budget { Budget }
+import ./health { Health }
 import ./latencies { Wait }
 import ./untried { Untried }
 
@@ -45,11 +46,23 @@ pub type Next = call_at(MonotonicTime) | settled(Ending) | already_settled
 // What the hedger asks of its caller.
 pub data Step { launch: Attempt? = none, cancel: List<Attempt> = [], next: Next }
 
+// An alternative's name. Once it's launched, the rest is what its result is judged by: the time,
+// the delay that was read then, and the era that the name was in.
+pub data Entrant {
+  name: Text,
+  launched_at: MonotonicTime = MonotonicTime.distant_past(),
+  delay: Wait = 0s,
+  era: Size = 0,
+}
+
 pub type Race {
   pub readonly hedger: Int,
   pub readonly id: Int,
   pub readonly alternatives: Size,
   pub readonly deadline: MonotonicTime,
+
+  // One for each alternative, or none at all if the hedger doesn't steer.
+  pub readonly entrants: List<Entrant>,
   pub readonly untried: Untried,
   pub readonly launched: Size = 0,
 
@@ -82,17 +95,32 @@ pub type Race {
   claim if @ending is not none { @running.is_empty() }
   claim if @launched == 0 { @due <= @now } else { @started <= @now and @started < @deadline }
 
-pub fn Race.new(hedger: Int, id: Int, alternatives: Size, deadline: MonotonicTime) -> Race {
-  Race { hedger, id, alternatives, deadline, untried: Untried(alternatives) }
+pub fn Race.new(
+  hedger: Int,
+  id: Int,
+  alternatives: Size,
+  take entrants: List<Entrant>,
+  deadline: MonotonicTime,
+) -> Race {
+  Race { hedger, id, alternatives, deadline, entrants, untried: Untried(alternatives) }
 }
 
 // Brings the race up to `now`. If it launches an attempt, the next one is due `delay` later.
-pub fn Race.poll(edit self, edit budget: Budget, delay: Wait, now: MonotonicTime) -> Step {
+pub fn Race.poll(
+  edit self,
+  edit budget: Budget,
+  edit health: Health,
+  delay: Wait,
+  now: MonotonicTime,
+) -> Step {
   if @ending is not none { return Step { next: :already_settled } }
   @now = max(@now, now)
-  if @now >= @deadline { return @settle(:timed_out) }
+  if @now >= @deadline {
+    @judge_running(edit health, winner: none)
+    return @settle(:timed_out)
+  }
 
-  launch = @launch_if_due(edit budget, delay)
+  launch = @launch_if_due(edit budget, edit health, delay)
   if @running.is_empty() {
     return @settle(:failed(if @launched == @alternatives { :exhausted } else { :over_budget }))
   }
@@ -105,26 +133,35 @@ pub fn Race.poll(edit self, edit budget: Budget, delay: Wait, now: MonotonicTime
 pub fn Race.report(
   edit self,
   edit budget: Budget,
+  edit health: Health,
   delay: Wait,
   attempt: Attempt,
   outcome: Outcome,
   now: MonotonicTime,
 ) -> Step {
   if @running.find(attempt) is some(position) {
-    @running.remove(position)
     @now = max(@now, now)
 
-    // An attempt that lasts until the deadline has timed out, whatever it then reports.
-    if @now < @deadline {
-      if outcome == :succeeded { return @settle(:won(attempt)) }
-
-      // There's no reason to wait out the delay for an attempt that has failed.
-      @due = @now
-      if attempt.index == @first { @has_first_failed = true }
+    // An attempt that lasts until the deadline has timed out, whatever it then reports. So it's
+    // judged with the others that are running, though it needs no cancellation.
+    is_late = @now >= @deadline
+    if is_late or outcome == :succeeded {
+      @judge_running(edit health, winner: if is_late { none } else { some(attempt) })
+      @running.remove(position)
+      return @settle(if is_late { :timed_out } else { :won(attempt) })
     }
+
+    @running.remove(position)
+    if @entrants.get(attempt.index) is some(entrant) {
+      health.strike(entrant.name, entrant.era, @now)
+    }
+
+    // There's no reason to wait out the delay for an attempt that has failed.
+    @due = @now
+    if attempt.index == @first { @has_first_failed = true }
   }
 
-  @poll(edit budget, delay, now)
+  @poll(edit budget, edit health, delay, now)
 }
 
 pub fn Race.abandon(edit self) -> Step {
@@ -151,7 +188,12 @@ pub fn Race.first_latency(self) -> Wait? {
   min(@now, @deadline) - @started
 }
 
-fn Race.launch_if_due(edit self, edit budget: Budget, delay: Wait) -> Attempt? {
+fn Race.launch_if_due(
+  edit self,
+  edit budget: Budget,
+  edit health: Health,
+  delay: Wait,
+) -> Attempt? {
   proved require @ending is none and @now < @deadline
 
   if @launched == @alternatives or @now < @due { return none }
@@ -164,12 +206,31 @@ fn Race.launch_if_due(edit self, edit budget: Budget, delay: Wait) -> Attempt? {
     @started = @now
   }
 
+  if edit @entrants.get(index) is some(entrant) {
+    entrant.launched_at = @now
+    entrant.delay = delay
+    entrant.era = health.launch(entrant.name, @now)
+  }
+
   attempt = Attempt { hedger: @hedger, request: @id, index }
   @untried.remove(index)
   @launched += 1
   @running.push(attempt)
   @due = @now + delay
   attempt
+}
+
+// Takes in the results of a request that's just been won or timed out, in launch order. An attempt
+// that hasn't had its whole delay may be as quick as any, so it earns no strike.
+fn Race.judge_running(self, edit health: Health, winner: Attempt?) {
+  for attempt in @running {
+    entrant = @entrants.get(attempt.index) else continue
+    if winner == attempt {
+      health.win(entrant.name, entrant.era)
+    } else if min(@now, @deadline) - entrant.launched_at >= entrant.delay {
+      health.strike(entrant.name, entrant.era, @now)
+    }
+  }
 }
 
 fn Race.wake_time(self, has_just_launched: Bool) -> MonotonicTime {

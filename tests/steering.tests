@@ -1,0 +1,210 @@
+// How requests are steered around sick alternatives, as a user of the package sees it. Times are in
+// milliseconds.
+
+import hedge { Attempt, Delay, Hedger, Outcome, Request, Rest, Share, Steering, Step, StrikeLimit }
+
+fn at(ms: Int) -> MonotonicTime { MonotonicTime.distant_past() + 1h + ms * 1ms }
+
+fn own_name(name: Text) -> Text { name }
+
+fn steered(
+  share: Share = 0,
+  strike_limit: StrikeLimit = 1,
+  delay: Delay = :fixed(20ms),
+) -> Hedger<Text> {
+  Hedger<Text>(delay, share, burst: 10, steering: Steering {
+    strike_limit,
+    rest: 1s,
+    name_of: own_name,
+  })
+}
+
+// A request, the attempts that it has launched, and its latest step in words.
+type Run { request: Request<Text>, attempts: List<Attempt> = [], told: Text = "" }
+
+fn Run.follow(edit self, step: Step) {
+  names = @request.alternatives
+  var parts = List<Text>()
+  if step.launch is some(attempt) {
+    @attempts.push(attempt)
+    parts.push("launch {names[attempt.index]}")
+  }
+
+  for attempt in step.cancel { parts.push("cancel {names[attempt.index]}") }
+  parts.push(match step.next {
+    :call_at(time) => "call at {(time - at(0)).ms()}"
+    :settled(:won(attempt)) => "{names[attempt.index]} won"
+    :settled(:failed(reason)) => "{reason}"
+    :settled(:timed_out) => "timed out"
+    :already_settled => "already settled"
+  })
+
+  @told = parts.join(", ")
+}
+
+fn start(
+  edit hedger: Hedger<Text>,
+  ms: Int,
+  timeout: Int = 100,
+  names: [Text] = ["A", "B", "C"],
+) -> Run {
+  var run = Run { request: hedger.open(names, at(ms + timeout)) }
+  run.poll(edit hedger, ms)
+  run
+}
+
+fn Run.poll(edit self, edit hedger: Hedger<Text>, ms: Int) {
+  @follow(hedger.poll(edit @request, at(ms)))
+}
+
+// Reports the attempt at that position in the request's list.
+fn Run.report(edit self, edit hedger: Hedger<Text>, index: Int, outcome: Outcome, ms: Int) {
+  attempt = @attempts.first_where(it => it.index == index) else panic("that wasn't launched")
+  @follow(hedger.report(edit @request, attempt, outcome, at(ms)))
+}
+
+// Starts a request, and reports its first attempt 1 ms later.
+fn quick(
+  edit hedger: Hedger<Text>,
+  ms: Int,
+  outcome: Outcome,
+  names: [Text] = ["A", "B", "C"],
+) -> Run {
+  var run = start(edit hedger, ms, names: names)
+  run.report(edit hedger, run.attempts[0].index, outcome, ms + 1)
+  run
+}
+
+fn listed(hedger: Hedger<Text>) -> Text {
+  hedger.sick().map(sick => "{sick.name} until {(sick.rest_end - at(0)).ms()}").join(", ")
+}
+
+const a = 0
+const b = 1
+
+test "case 3: a repeated report earns no strike, and a win clears them" {
+  var hedger = steered(share: 0.5, strike_limit: 2), run = quick(edit hedger, 0, :failed)
+  expect run.told == "launch B, call at 21"
+  run.report(edit hedger, a, :failed, 2)
+  run.report(edit hedger, b, :succeeded, 3)
+  expect listed(hedger) == ""
+  expect quick(edit hedger, 10, :succeeded).told == "A won"
+  expect quick(edit hedger, 20, :failed).attempts[0].index == a
+  expect listed(hedger) == ""
+}
+
+test "case 4: a loser earns a strike only if it has had its whole delay" {
+  var hedger = steered(share: 0.5), run = start(edit hedger, 0)
+  run.poll(edit hedger, 20)
+  (winner, ms, told, sick) = each(
+    (b, 25, "cancel A, B won", "A until 1025"),
+    (a, 25, "cancel B, A won", ""),
+    (a, 39, "cancel B, A won", ""),
+    (a, 40, "cancel B, A won", "B until 1040"),
+  )
+
+  run.report(edit hedger, winner, :succeeded, ms)
+  expect run.told == told and listed(hedger) == sick
+}
+
+test "case 5: an attempt that times out earns a strike, and its rest starts at the call" {
+  var hedger = steered(), run = start(edit hedger, 0)
+  ms = each(100, 150)
+  if each(none, some(Outcome.succeeded), some(Outcome.failed)) is some(outcome) {
+    run.report(edit hedger, a, outcome, ms)
+    expect run.told == "timed out"
+  } else {
+    run.poll(edit hedger, ms)
+    expect run.told == "cancel A, timed out"
+  }
+
+  expect listed(hedger) == "A until {ms + 1000}"
+}
+
+test "case 5: abandoning earns no strike, and nor does a report after it" {
+  var hedger = steered(), run = start(edit hedger, 0)
+  run.poll(edit hedger, 90)
+  _ = run.request.abandon()
+  expect listed(hedger) == ""
+  run.report(edit hedger, a, :failed, each(95, 100))
+  expect listed(hedger) == ""
+}
+
+test "case 5: running time stops at the deadline" {
+  var hedger = steered(), run = start(edit hedger, 0, timeout: 10)
+  if each(true, false) {
+    run.poll(edit hedger, 50)
+  } else {
+    run.report(edit hedger, a, :failed, 50)
+  }
+
+  expect run.request.ending() == :timed_out and listed(hedger) == ""
+}
+
+test "case 7: a result from before a name fell sick or recovered doesn't count" {
+  var hedger = steered()
+  var first = start(edit hedger, 0, timeout: 5000), second = start(edit hedger, 0, timeout: 5000)
+  var third = start(edit hedger, 0, timeout: 5000)
+  first.report(edit hedger, a, :failed, 1)
+  second.report(edit hedger, a, :succeeded, 2)
+  expect second.told == "A won" and listed(hedger) == "A until 1001"
+  expect quick(edit hedger, 1001, :succeeded).told == "A won"
+  third.report(edit hedger, a, :failed, 1003)
+  expect listed(hedger) == ""
+}
+
+test "one step's results are taken in launch order" {
+  // The first attempt's strike comes before the second's win, and after the first's own win comes
+  // the second's strike. The next failure shows whether a strike was left.
+  (strike_limit, winner, sick, then_sick) =
+    each((1, 1, "A until 1045", "A until 1045"), (2, 1, "", ""), (2, 0, "", "A until 1051"))
+
+  var hedger = steered(share: 0.5, strike_limit: strike_limit)
+  var run = start(edit hedger, 0, names: ["A", "A"])
+  run.poll(edit hedger, 20)
+  run.report(edit hedger, winner, :succeeded, 45)
+  expect listed(hedger) == sick
+  _ = quick(edit hedger, 50, :failed, ["A"])
+  expect listed(hedger) == then_sick
+}
+
+test "a rest starts at the latest time that its request was given" {
+  var hedger = steered(), run = start(edit hedger, 0)
+  _ = start(edit hedger, 500)
+  run.poll(edit hedger, 15)
+  run.report(edit hedger, a, :failed, 5)
+  expect listed(hedger) == "A until 1015"
+}
+
+test "a hedger that doesn't steer lists nothing, and goes on in order" {
+  var hedger = Hedger<Text>(:fixed(20ms), share: 0, burst: 10)
+  for ms in 0..5 {
+    expect quick(edit hedger, ms, :failed).attempts[0].index == a
+  }
+
+  expect listed(hedger) == ""
+}
+
+test "a refused report earns no strike with either hedger" {
+  var hedger = steered(), other = steered(), run = start(edit hedger, 0)
+  expect run.report(edit other, a, :failed, 1) fails hedge.WrongHedger { .. }
+  expect listed(hedger) == "" and listed(other) == ""
+}
+
+unique type Connection { zone: Text }
+
+fn zone_of(connection: Connection) -> Text { connection.zone }
+
+test "alternatives of any type can be named" {
+  steering = Steering<Connection> { strike_limit: 1, rest: 1s, name_of: zone_of }
+  var hedger = Hedger<Connection>(:fixed(20ms), share: 0, burst: 0, steering: steering)
+  var request = hedger.open([Connection { zone: "east" }], at(100))
+  _ = hedger.poll(edit request, at(0))
+  _ = hedger.poll(edit request, at(100))
+  expect hedger.sick() == [hedge.Sick { name: "east", rest_end: at(1100) }]
+}
+
+test "a strike limit is at least 1, and a rest is longer than zero" {
+  expect StrikeLimit.of(1) is not none and StrikeLimit.of(0) is none
+  expect Rest.of(1us) is not none and Rest.of(0s) is none
+}
