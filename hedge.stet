@@ -125,7 +125,8 @@ pub fn Hedger.new(
   }
 }
 
-// Makes a request that tries the alternatives in order. Its first `poll` launches the first one.
+// Makes a request that tries the alternatives in order, passing over any that are resting. Its
+// first `poll` launches one.
 pub fn Hedger.open(edit self, take alternatives: List<T>, deadline: MonotonicTime) -> Request<T> {
   claim result.id() == @opened and @opened == old @opened + 1
   claim result.race.id == @opened and result.race.hedger == @tag

@@ -199,7 +199,7 @@ fn Race.launch_if_due(
   if @launched == @alternatives or @now < @due { return none }
   if @launched > 0 and not budget.try_backup() { return none }
 
-  index = @untried.choose(_ => false)
+  index = @untried.choose(position => is_resting(@entrants, health, position, @now))
   if @launched == 0 {
     budget.count_first_attempt()
     @first = index
@@ -218,6 +218,10 @@ fn Race.launch_if_due(
   @running.push(attempt)
   @due = @now + delay
   attempt
+}
+
+fn is_resting(entrants: [Entrant], health: Health, index: Size, now: MonotonicTime) -> Bool {
+  entrants.get(index) is some(entrant) and health.is_resting(entrant.name, now)
 }
 
 // Takes in the results of a request that's just been won or timed out, in launch order. An attempt

@@ -1,7 +1,9 @@
 // How requests are steered around sick alternatives, as a user of the package sees it. Times are in
 // milliseconds.
 
-import hedge { Attempt, Delay, Hedger, Outcome, Request, Rest, Share, Steering, Step, StrikeLimit }
+import hedge {
+  Adaptive, Attempt, Delay, Hedger, Outcome, Request, Rest, Share, Steering, Step, StrikeLimit,
+}
 
 fn at(ms: Int) -> MonotonicTime { MonotonicTime.distant_past() + 1h + ms * 1ms }
 
@@ -81,6 +83,41 @@ fn listed(hedger: Hedger<Text>) -> Text {
 
 const a = 0
 const b = 1
+const c = 2
+
+// Plays case 1, and returns its third request.
+fn case_1(edit hedger: Hedger<Text>) -> Run {
+  for ms in [0, 10] { expect quick(edit hedger, ms, :failed).told == "over_budget" }
+  expect listed(hedger) == "A until 1011"
+  start(edit hedger, 20)
+}
+
+test "case 1: a sick name is passed over, at no cost" {
+  var hedger = steered(strike_limit: 2)
+  run = case_1(edit hedger)
+  expect run.told == "launch B, call at 40" and run.attempts[0].index == 1
+  expect hedger.attempts() == 3 and hedger.backups() == 0
+}
+
+test "case 2: one request tries a name whose rest is over, and only its win makes it well" {
+  var hedger = steered(strike_limit: 2), run = case_1(edit hedger)
+  run.report(edit hedger, b, :succeeded, 25)
+  expect start(edit hedger, 1010).told == "launch B, call at 1030"
+
+  var trial = start(edit hedger, 1011)
+  expect trial.told == "launch A, call at 1031" and listed(hedger) == "A until 2011"
+  expect start(edit hedger, 1012).told == "launch B, call at 1032"
+
+  ending = each("win", "fail", "abandon")
+  match ending {
+    "win" => trial.report(edit hedger, a, :succeeded, 1015)
+    "fail" => trial.report(edit hedger, a, :failed, 1015)
+    else => trial.follow(trial.request.abandon())
+  }
+
+  expect listed(hedger) == if ending == "win" { "" } else { "A until 2011" }
+  expect start(edit hedger, 1016).attempts[0].index == if ending == "win" { a } else { b }
+}
 
 test "case 3: a repeated report earns no strike, and a win clears them" {
   var hedger = steered(share: 0.5, strike_limit: 2), run = quick(edit hedger, 0, :failed)
@@ -141,6 +178,25 @@ test "case 5: running time stops at the deadline" {
   expect run.request.ending() == :timed_out and listed(hedger) == ""
 }
 
+test "case 6: a resting name is tried last, as a backup, and its rest is unchanged" {
+  var hedger = steered(share: 0.9), first = quick(edit hedger, 0, :failed)
+  first.report(edit hedger, b, :succeeded, 2)
+
+  var run = quick(edit hedger, 10, :failed)
+  run.report(edit hedger, c, :failed, 12)
+  expect run.attempts.map(attempt => attempt.index) == [1, 2, 0]
+  expect hedger.attempts() == 5 and hedger.backups() == 3
+  expect listed(hedger) == "A until 1001, B until 1011, C until 1012"
+
+  (outcome, told, sick) = each(
+    (Outcome.failed, "exhausted", "A until 1001, B until 1011, C until 1012"),
+    (Outcome.succeeded, "A won", "B until 1011, C until 1012"),
+  )
+
+  run.report(edit hedger, a, outcome, 13)
+  expect run.told == told and listed(hedger) == sick
+}
+
 test "case 7: a result from before a name fell sick or recovered doesn't count" {
   var hedger = steered()
   var first = start(edit hedger, 0, timeout: 5000), second = start(edit hedger, 0, timeout: 5000)
@@ -151,6 +207,62 @@ test "case 7: a result from before a name fell sick or recovered doesn't count" 
   expect quick(edit hedger, 1001, :succeeded).told == "A won"
   third.report(edit hedger, a, :failed, 1003)
   expect listed(hedger) == ""
+}
+
+test "case 8: the attempt that's launched first supplies the latency" {
+  var hedger =
+    steered(delay: :adaptive(Adaptive { percentile: 100, max_delay: 50ms, min_samples: 1 }))
+  _ = quick(edit hedger, 0, :failed)
+
+  var run = start(edit hedger, 10)
+  run.report(edit hedger, b, :succeeded, 17)
+  expect hedger.delay() == 7ms
+}
+
+test "a request gives no latency if its first attempt fails, but does if only position 0 fails" {
+  adaptive = Adaptive { percentile: 100, max_delay: 50ms, window: 1 }
+  var hedger = steered(share: 0.9, delay: :adaptive(adaptive))
+  _ = quick(edit hedger, 0, :failed, ["A"])
+  _ = quick(edit hedger, 5, :succeeded, ["B"])
+
+  var run = start(edit hedger, 10, names: ["A", "B"])
+  run.poll(edit hedger, 11)
+  (loser, winner, delay) = each((b, a, 1ms), (a, b, 7ms))
+  run.report(edit hedger, loser, :failed, 12)
+  run.report(edit hedger, winner, :succeeded, 17)
+  expect hedger.delay() == delay
+}
+
+test "if all are resting, the earliest in the list is tried, and not the one with least rest left" {
+  var hedger = steered()
+  for ms, name in ["C", "B", "A"] { _ = quick(edit hedger, ms, :failed, [name]) }
+  expect start(edit hedger, 10).told == "launch A, call at 30"
+  expect listed(hedger) == "A until 1003, B until 1002, C until 1001"
+}
+
+test "a failure's strike counts before its replacement is chosen" {
+  var hedger = steered(share: 0.5)
+  expect quick(edit hedger, 0, :failed, ["A", "A", "B"]).told == "launch B, call at 21"
+}
+
+test "a backup can be the trial of a name that its request passed over" {
+  var hedger = steered(share: 0.5)
+  _ = quick(edit hedger, 0, :failed, ["A"])
+
+  var run = start(edit hedger, 990)
+  run.poll(edit hedger, 1010)
+  expect run.told == "launch A, call at 1030" and listed(hedger) == "A until 2010"
+  run.poll(edit hedger, 1090)
+  expect run.told == "cancel B, cancel A, timed out"
+}
+
+test "a backup that the budget refuses starts no trial" {
+  var hedger = steered()
+  _ = quick(edit hedger, 0, :failed, ["B"])
+
+  var run = start(edit hedger, 2000)
+  run.poll(edit hedger, 2020)
+  expect run.told == "call at 2040" and listed(hedger) == "B until 1001"
 }
 
 test "one step's results are taken in launch order" {
