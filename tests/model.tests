@@ -1,20 +1,25 @@
 // Compares the hedger with a slow model, over many requests that overlap. The model keeps whole
 // histories where the hedger keeps totals, counts time in milliseconds, and calls none of its code.
 
-import hedge { Adaptive, Attempt, Delay, Ending, Hedger, Percentile, Request, Share, Step }
+import hedge {
+  Adaptive, Attempt, Delay, Ending, Hedger, Percentile, Request, Share, Steering, Step,
+}
 import random
 
 const window = 5
 const min_samples = 2
 
 // With no percentile, the delay is fixed.
-data Settings { share_percent: Int, burst: u32, delay: Int, percentile: Int? }
+data Settings { share_percent: Int, burst: u32, delay: Int, percentile: Int?, sickness: Sickness? }
+data Sickness { limit: Int, rest: Int }
 
 type Status = running | failed | succeeded | too_late | canceled
-data Launch { time: Int, delay: Int, status: Status = :running }
+
+// `logged` is how long the model's log was at the launch.
+data Launch { index: Int, time: Int, delay: Int, logged: Int, status: Status = :running }
 
 data ModelRequest {
-  alternatives: Int,
+  alternatives: List<Int>,
   deadline: Int,
   launches: List<Launch> = [],
   has_failure_since_launch: Bool = false,
@@ -23,7 +28,16 @@ data ModelRequest {
 }
 
 type Kind = first | backup
-data Model { settings: Settings, history: List<Kind> = [], samples: List<Int> = [] }
+
+// What has happened to a name. A trial and falling sick have their times.
+type Happening = struck | cleared | fell_sick(Int) | tried(Int) | recovered
+
+data Model {
+  settings: Settings,
+  history: List<Kind> = [],
+  samples: List<Int> = [],
+  log: List<(Text, Happening)> = [],
+}
 
 // A Step, with positions for its attempts and words for the rest.
 data Answer { launch: Int? = none, cancel: List<Int> = [], next: Text }
@@ -59,12 +73,65 @@ fn Model.delay(self) -> Int {
   @settings.delay
 }
 
+// Different alternatives can have one name.
+fn name_of(alternative: Int) -> Text { "host {alternative % 4}" }
+
+fn Model.happenings(self, name: Str, from: Int = 0) -> List<Happening> {
+  @log[from..].filter(entry => entry.0 == name).map(entry => entry.1)
+}
+
+// Returns when the name's rest ends, or none if it's well.
+fn Model.rest_end(self, name: Str) -> Int? {
+  sickness = try @settings.sickness
+  match try @happenings(name).last() {
+    :fell_sick(time) | :tried(time) => time + sickness.rest
+    else => none
+  }
+}
+
+fn Model.count_result(edit self, request: ModelRequest, launch: Launch, has_won: Bool) {
+  sickness = @settings.sickness else return
+  name = name_of(request.alternatives[launch.index])
+  if @happenings(name, from: launch.logged).any(it => it is :fell_sick(_) | :recovered) { return }
+
+  is_sick = @rest_end(name) is not none
+  if has_won {
+    @log.push((name, if is_sick { Happening.recovered } else { Happening.cleared }))
+  } else if not is_sick {
+    @log.push((name, Happening.struck))
+    if @happenings(name).last_items(sickness.limit).count(it => it == :struck) == sickness.limit {
+      @log.push((name, Happening.fell_sick(request.now)))
+    }
+  }
+}
+
+// Returns the position to launch, and logs it if it's a trial.
+fn Model.choose(edit self, request: ModelRequest) -> Int {
+  untried = List
+    .filled_by(request.alternatives.size, index => Int(index))
+    .filter(index => request.launches.all(launch => launch.index != index))
+  for index in untried {
+    name = name_of(request.alternatives[index])
+    rest_end = @rest_end(name) else return index
+    if request.now >= rest_end {
+      @log.push((name, Happening.tried(request.now)))
+      return index
+    }
+  }
+
+  untried[0]
+}
+
+fn Model.sick(self) -> List<(Text, MonotonicTime)> {
+  [0, 1, 2, 3].filter_map(n => @rest_end(name_of(n)).map(time => (name_of(n), at(time))))
+}
+
 fn ModelRequest.settle(edit self, ending: Str) -> Answer {
   var cancel = List<Int>()
-  for index in 0..@launches.size {
-    if @launches[index].status == :running {
-      @launches[index].status = :canceled
-      cancel.push(index)
+  for edit launch in @launches {
+    if launch.status == :running {
+      launch.status = :canceled
+      cancel.push(launch.index)
     }
   }
 
@@ -77,33 +144,50 @@ fn Model.finish(edit self, edit request: ModelRequest, ending: Str) -> Answer {
     @samples.push(min(request.now, request.deadline) - first.time)
   }
 
+  for launch in request.launches {
+    is_stalled = launch.status is :running | :too_late
+      and min(request.now, request.deadline) - launch.time >= launch.delay
+    if is_stalled or launch.status == :succeeded {
+      @count_result(request, launch, has_won: launch.status == :succeeded)
+    }
+  }
+
   request.settle(ending)
 }
 
-// `reply` is an attempt's position, and how it ended.
+// `reply` is an attempt's place in the order of launches, and how it ended.
 fn Model.call(edit self, edit request: ModelRequest, time: Int, reply: (Int, Status)?) -> Answer {
   if request.is_settled { return Answer { next: "already settled" } }
   request.now = max(request.now, time)
   if reply is some((index, status)) and request.launches[index].status == :running {
     request.launches[index].status = if request.now < request.deadline { status } else { :too_late }
     if status == :failed { request.has_failure_since_launch = true }
+    if request.launches[index].status == :failed {
+      @count_result(request, request.launches[index], has_won: false)
+    }
   }
 
   if request.now >= request.deadline { return @finish(edit request, "timed out") }
   if request.launches.find_where(launch => launch.status == :succeeded) is some(winner) {
-    return @finish(edit request, "{winner} won")
+    return @finish(edit request, "{request.launches[winner].index} won")
   }
 
   count = request.launches.size
   due = request.launches.last().map(last => last.time + last.delay) else 0
   is_wanted =
-    count < request.alternatives and (request.has_failure_since_launch or request.now >= due)
+    count < request.alternatives.size and (request.has_failure_since_launch or request.now >= due)
   if is_wanted and (count == 0 or @allows_backup()) {
     @history.push(if count == 0 { :first } else { :backup })
-    request.launches.push(Launch { time: request.now, delay: @delay() })
+    index = @choose(request)
+    request.launches.push(Launch { index, time: request.now, delay: @delay(), logged: @log.size })
     request.has_failure_since_launch = false
-    wake = if count + 1 < request.alternatives { request.now + @delay() } else { request.deadline }
-    return Answer { launch: count, next: "call at {min(wake, request.deadline)}" }
+    wake = if count + 1 < request.alternatives.size {
+      request.now + @delay()
+    } else {
+      request.deadline
+    }
+
+    return Answer { launch: index, next: "call at {min(wake, request.deadline)}" }
   }
 
   if request.launches.all(launch => launch.status == :failed) {
@@ -112,7 +196,7 @@ fn Model.call(edit self, edit request: ModelRequest, time: Int, reply: (Int, Sta
 
   wake = if is_wanted {
     request.now + max(request.now - request.launches[0].time, 1)
-  } else if count < request.alternatives {
+  } else if count < request.alternatives.size {
     due
   } else {
     request.deadline
@@ -145,7 +229,13 @@ fn hedger_for(settings: Settings) -> Hedger<Int> {
     :fixed(wait)
   }
 
-  Hedger<Int>(delay, Share.units(settings.share_percent * 10_000), settings.burst)
+  steering = settings.sickness.map(it => Steering<Int> {
+    strike_limit: it.limit,
+    rest: it.rest * 1ms,
+    name_of,
+  })
+
+  Hedger<Int>(delay, Share.units(settings.share_percent * 10_000), settings.burst, steering)
 }
 
 type Pair {
@@ -155,14 +245,20 @@ type Pair {
   ending: Ending? = none,
 }
 
-// Makes random calls on both, mostly about the newest requests, and returns the answers.
-fn compare(seed: u32) -> List<Answer> {
+// Makes random calls on both, mostly about the newest requests, and returns the answers and the
+// model's log.
+fn compare(seed: u32, is_steered: Bool) -> (List<Answer>, List<(Text, Happening)>) {
   var rng = random.new(seed)
   settings = Settings {
     share_percent: max(rng.below(100), rng.below(100)),
     burst: u32(rng.below(4)),
     delay: rng.below(8),
     percentile: if rng.below(2) == 0 { none } else { 1 + rng.below(100) },
+    sickness: if is_steered {
+      Sickness { limit: 1 + rng.below(3), rest: 1 + rng.below(40) }
+    } else {
+      none
+    },
   }
 
   var hedger = hedger_for(settings), model = Model { settings }
@@ -170,9 +266,9 @@ fn compare(seed: u32) -> List<Answer> {
   for _ in 0..300 {
     clock += rng.below(3)
     if pairs.is_empty() or rng.below(6) == 0 {
-      alternatives = rng.below(7)
+      alternatives = List.filled_by(rng.below(7), _ => Int(rng.below(8)))
       deadline = clock + rng.below(50)
-      request = hedger.open(List.filled_by(alternatives, index => index), at(deadline))
+      request = hedger.open(alternatives, at(deadline))
       expect pairs.all(earlier => earlier.request.id() != request.id())
       pairs.push(Pair { request, model: ModelRequest { alternatives, deadline } })
     }
@@ -211,27 +307,42 @@ fn compare(seed: u32) -> List<Answer> {
 
     if step.next is :settled(ending) { pair.ending = ending }
     expect answer_of(step) == expected
-    expect pair.request.alternatives == List.filled_by(pair.model.alternatives, index => index)
+    expect pair.request.alternatives == pair.model.alternatives
     expect pair.request.ending() == pair.ending
     expect hedger.delay() == model.delay() * 1ms
     expect hedger.allowance() == model.allowance()
     expect hedger.attempts() == model.history.size
     expect hedger.backups() == model.history.count(kind => kind == :backup)
+    expect hedger.sick().map(sick => (sick.name, sick.rest_end)) == model.sick()
     if step.launch is some(attempt) { pair.attempts.push(attempt) }
     answers.push(expected)
   }
 
-  answers
+  (answers, model.log)
 }
 
-test "the hedger agrees with the model" (seed: u32) { _ = compare(seed) }
+test "the hedger agrees with the model" (seed: u32) { _ = compare(seed, is_steered: false) }
+
+test "a hedger that steers agrees with the model" (seed: u32) {
+  _ = compare(seed, is_steered: true)
+}
 
 test "the random calls reach every ending, and cancel several attempts at once" {
+  is_steered = each(false, true)
   var answers = List<Answer>()
-  for seed in 0..20 { answers.append(compare(u32(seed))) }
+  for seed in 0..20 { answers.append(compare(u32(seed), is_steered).0) }
   for ending in ["0 won", "2 won", "exhausted", "over_budget", "abandoned", "timed out"] {
     expect answers.any(answer => answer.next == ending)
   }
 
   expect answers.any(answer => answer.cancel.size >= 3)
+  expect answers.any(answer => not answer.cancel.is_sorted()) == is_steered
+}
+
+test "the random calls make names sick, try them and cure them" {
+  happenings =
+    [0, 1, 2, 3, 4].flat_map(seed => compare(u32(seed), is_steered: true).1.map(entry => entry.1))
+  expect happenings.count(it => it is :fell_sick(_)) >= 10
+  expect happenings.count(it => it is :tried(_)) >= 10
+  expect happenings.count(it => it == :recovered) >= 10
 }
