@@ -1,17 +1,19 @@
 // Reads from three pretend replicas, first without backups and then with them, and prints how long
-// the reads took. To hedge calls of your own, copy `hedged_read` and its helpers, and replace
+// the reads took. Then it takes one replica down, and prints how many reads fail without steering
+// and with it. To hedge calls of your own, copy `hedged_read` and its helpers, and replace
 // Replicas.
 
-import hedge { Adaptive, Attempt, Ending, Hedger, Request, Share, Step }
+import hedge { Adaptive, Attempt, Ending, Hedger, Request, Share, Steering, Step }
 import queue { Queue }
 import tasks
 
 const clients = 100
 const reads_per_client = 30
 const hosts: List<Text> = ["east", "west", "north"]
+const delay: hedge.Delay = :adaptive(Adaptive { percentile: 95, max_delay: 50ms })
 
 // Every task uses the same hedger, and so the same budget. Across cores, make it a `locked port`.
-shared port Hedging = Hedger<Text> { open, poll, report, attempts, backups, delay }
+shared port Hedging = Hedger<Text> { open, poll, report, attempts, backups, delay, sick }
 
 port Replicas {
   read(host: Str, key: Str) within 5s -> value(Text) | down
@@ -90,11 +92,12 @@ fn poll_or_abandon(edit request: Request<Text>) -> Step {
   Hedging.poll(edit request, Clock.monotonic()) catch e { panic("{e}") }
 }
 
-// Most reads take 5 to 15 ms, but one in forty stalls.
-type StallingReplicas {}
+// Most reads take 5 to 15 ms, but one in forty stalls. A host that's down refuses them all.
+type StallingReplicas { down: Text? = none }
 
 StallingReplicas is Replicas {
   fn read(self, host: Str, key: Str) -> Replicas.read {
+    if @down is some(down) and host == down { return :down }
     latency = if Random.below(40) == 0 { 200ms } else { 5ms + Random.below(10_000) * 1us }
     if tasks.sleep(latency) is :woke { :value("{key} from {host}") } else { :down }
   }
@@ -112,7 +115,6 @@ fn time_reads() -> List<Duration> {
 }
 
 fn compare(title: Str, share: Share) {
-  delay: hedge.Delay = :adaptive(Adaptive { percentile: 95, max_delay: 50ms })
   with Hedging = Hedger<Text>(delay, share, burst: 20), Replicas = StallingReplicas {} {
     times = time_reads()
     Console.print(
@@ -122,7 +124,37 @@ fn compare(title: Str, share: Share) {
   }
 }
 
+// Returns how many reads got no value. They take turns at which replica they prefer.
+fn count_failures() -> Int {
+  by_client = tasks.map_index(clients, client => List.filled_by(reads_per_client, n => {
+    replicas = List.filled_by(hosts.size, i => hosts[(client + n + i) % hosts.size])
+    some(hedged_read(replicas, "key {client}/{n}", timeout: 2s)) catch ReadFailed(_) { none }
+  }))
+
+  by_client.sum(values => values.count(value => value is none))
+}
+
+fn compare_outage(title: Str, steering: Steering<Text>?) {
+  with Hedging = Hedger<Text>(delay, share: 0.05, burst: 20, steering: steering),
+      Replicas = StallingReplicas { down: "east" } {
+    Console.print("{title}: {count_failures()} of {clients * reads_per_client} reads failed")
+    for sick in Hedging.sick() {
+      Console.print(
+        "  {sick.name} is sick, and rests for {max(sick.rest_end - Clock.monotonic(), 0s).ms()} ms more"
+      )
+    }
+  }
+}
+
+fn host_name(host: Text) -> Text { host }
+
 fn main() {
   compare("No backups", share: 0)
   compare("Up to 10% backups", share: 0.1)
+  compare_outage("East is down, no steering", none)
+  compare_outage("East is down, with steering", Steering {
+    strike_limit: 5,
+    rest: 1s,
+    name_of: host_name,
+  })
 }

@@ -116,16 +116,65 @@ test "the budget counts just what the replicas receive" (reads: [Read; 8])
   expect received.size - first_attempts == Hedging.backups()
 }
 
-test "the demo shows backups cutting the tail" {
+fn steered(share: Share) -> Hedger<Text> {
+  Hedger<Text>(:fixed(10ms), share, 5, Steering { strike_limit: 1, rest: 1s, name_of: host_name })
+}
+
+test "tasks that all read at once give a sick replica one trial for each rest" {
+  simulate(only: [], () => {
+    sim.set_max_delay(0ms)
+    with Hedging = steered(share: 0) {
+      expect hedged_read(["broken", "quick"], "k", 1s) fails ReadFailed { .. }
+      for (pause, trials) in [(0s, 0), (1s, 1), (0s, 0), (5s, 1)] {
+        _ = tasks.sleep(pause)
+        values = tasks.map_index(12, n => {
+          some(hedged_read(["broken", "quick"], "{n}", 1s)) catch ReadFailed(_) { none }
+        })
+
+        expect values.count(value => value is none) == trials
+      }
+
+      expect Replicas.read.calls.count(call => call.args.host == "broken") == 3
+    }
+  })
+}
+
+test "a caller who gives up doesn't make a replica sick, but a read that's overtaken does" {
+  simulate(only: [], () => {
+    sim.set_max_delay(0ms)
+    with Hedging = steered(share: 0.5) {
+      _ = tasks.map([1ms, 10ms, 50ms], patience => {
+        expect tasks.limit_waits(patience, () => hedged_read(["slow"], "k", 1s)) fails ReadFailed {
+          ending: :failed(:abandoned),
+        }
+      })
+
+      expect Hedging.sick().is_empty()
+      expect hedged_read(["stuck", "quick"], "k", 1s) == "k from quick"
+      expect Hedging.sick().map(sick => sick.name) == ["stuck"]
+    }
+  })
+}
+
+test "the demo shows backups cutting the tail, and steering saving reads" {
   sim.set_max_delay(0ms)
   var stdout = FakeStdout.new()
   code = with Console = edit stdout, Log = FakeLog.new() { main() }
   expect code == 0
-  tails = stdout.out.utf8_lossy()
-    .lines()
-    .filter_map(
-      line => line.cut_text("99th percentile ").1
-        .map(rest => rest.trim_suffix(" ms").to_int() else panic("not a number"))
-    )
+  printed = stdout.out.utf8_lossy()
+  tails = printed.lines().filter_map(
+    line => line.cut_text("99th percentile ").1
+      .map(rest => rest.trim_suffix(" ms").to_int() else panic("not a number"))
+  )
   expect tails.size == 2 and tails[0] == 200 and tails[1] < 70
+
+  failures = printed.lines()
+    .filter(line => line.ends_with(" of 3000 reads failed"))
+    .filter_map(
+      line => line.cut_text(": ").1.map(rest => rest.cut(' ').0.to_int() else panic("not a number"))
+    )
+
+  // The clients all start at once, so 34 reads go to east before its first reply.
+  expect failures.size == 2 and failures[0] > 750 and failures[1] <= 34
+  expect printed.count(" is sick") == 1 and printed.contains("  east is sick")
 }
