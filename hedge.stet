@@ -17,6 +17,7 @@ import ./core/health { Health, Policy }
 import ./core/latencies
 import ./core/race { Entrant, Race }
 import ./core/rules
+import ./core/sickness
 
 pub type Share = budget.Share
 pub type Wait = latencies.Wait
@@ -58,6 +59,12 @@ pub unique type Hedger<T: Owned> {
   // Only the calls that launch attempts touch the budget, so nothing can refill or replace it.
   claim every method except [poll, report] { identical(@budget, old @budget) }
 
+  // Nor does anything else touch a name's record, and the steering stays as the user chose it.
+  claim every method except [poll, report] { identical(@health, old @health) }
+  claim every method {
+    @health.policy == old @health.policy and identical(@name_of, old @name_of)
+  }
+
   // It keeps the delay that the user chose, and as many samples as they asked for.
   claim every method { rules.setting(@pacer) == rules.setting(old @pacer) }
   claim if @pacer is :adaptive(options, samples) { samples.window == options.window }
@@ -80,7 +87,10 @@ pub unique type Request<T: Owned> {
     if (old @race).ending is not none { identical(@race, old @race) }
   }
   claim every method { @race.launched == (old @race).launched }
-  claim every method { identical(@race.untried, (old @race).untried) }
+  claim every method {
+    identical(@race.untried, (old @race).untried)
+      and identical(@race.entrants, (old @race).entrants)
+  }
 
   // An attempt's index always finds the alternative that the user put there.
   claim @race.alternatives == @alternatives.size
@@ -114,6 +124,13 @@ pub fn Hedger.new(
   claim result.budget.share == share and result.budget.burst == burst and result.budget.credit == 0
   claim result.attempts() == 0 and result.backups() == 0
   claim rules.setting(result.pacer) == delay and rules.samples(result.pacer).is_empty()
+  claim result.health.records.is_empty()
+  claim if old steering is some(chosen) {
+    result.health.policy == Policy { strike_limit: chosen.strike_limit, rest: chosen.rest }
+      and identical(result.name_of, some(chosen.name_of))
+  } else {
+    result.health.policy is none and result.name_of is none
+  }
 
   // The tag is random because nothing else tells apart two hedgers with the same settings.
   Hedger {
@@ -139,6 +156,14 @@ pub fn Hedger.open(edit self, take alternatives: List<T>, deadline: MonotonicTim
   claim identical(result.alternatives, old alternatives)
   claim result.race.now == MonotonicTime.distant_past()
   claim identical(@budget, old @budget) and identical(@pacer, old @pacer)
+  claim if @name_of is some(name_of) {
+    result.race.entrants.size == result.alternatives.size
+      and every index, entrant in result.race.entrants {
+        entrant.name == name_of(result.alternatives[index])
+      }
+  } else {
+    result.race.entrants.is_empty()
+  }
 
   entrants: List<Entrant> = if @name_of is some(name_of) {
     alternatives.map(alternative => Entrant { name: name_of(alternative) })
@@ -189,6 +214,13 @@ pub fn Hedger.poll(edit self, edit request: Request<T>, now: MonotonicTime) -> S
       request.race,
       result,
     )
+  }
+
+  claim if succeeds {
+    sickness.chooses_earliest(old @health, before, request.race, result, failed: none)
+      and sickness.keeps_standings(old @health, @health, before, request.race, result, failed: none)
+      and sickness.notes_launch(@health, before, request.race, result, old @delay())
+      and rules.keeps_launch_order(before, request.race, result, reported: none)
   }
 
   @check_owns(request)
@@ -254,6 +286,15 @@ pub fn Hedger.report(
     )
   }
 
+  claim if succeeds {
+    is_failing = is_news and outcome == :failed and max(before.now, now) < before.deadline
+    failed = if is_failing { some(attempt) } else { none }
+    sickness.chooses_earliest(old @health, before, request.race, result, failed)
+      and sickness.keeps_standings(old @health, @health, before, request.race, result, failed)
+      and sickness.notes_launch(@health, before, request.race, result, old @delay())
+      and rules.keeps_launch_order(before, request.race, result, reported: attempt)
+  }
+
   @check_owns(request)
   if not request.race.has_launched(attempt) { fail WrongRequest { request: request.id(), attempt } }
   step = request.race.report(edit @budget, edit @health, @delay(), attempt, outcome, now)
@@ -298,7 +339,11 @@ pub fn Hedger.backups(self) -> Int { @budget.backups }
 pub fn Hedger.allowance(self) -> Int { @budget.allowance() }
 
 // Returns the names that are sick, sorted, each with the end of its latest rest.
-pub fn Hedger.sick(self) -> List<Sick> { @health.sick() }
+pub fn Hedger.sick(self) -> List<Sick> {
+  claim sickness.lists_the_sick(@health, result)
+
+  @health.sick()
+}
 
 // Returns the number in this request's attempts, which no other request of its hedger has.
 pub fn Request.id(self) -> Int { @race.id }

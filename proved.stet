@@ -2,7 +2,7 @@
 // caller is told to make, so they don't rely on the hedger's own totals. Users can't import this.
 
 import ./core/rules
-import ./hedge { Attempt, Delay, Ending, Hedger, Outcome, Request, Share, Step }
+import ./hedge { Attempt, Delay, Ending, Hedger, Outcome, Request, Share, Steering, Step }
 
 // A Share of 1, in its units.
 const whole = 1_000_000
@@ -17,10 +17,16 @@ pub type Call =
 pub data Launches { first_attempts: Int = 0, backups: Int = 0 }
 
 // From the day that a hedger is made, backups never exceed the share of all attempts.
-pub fn whole_life(delay: Delay, share: Share, burst: u32, calls: [Call]) -> Launches {
+pub fn whole_life(
+  delay: Delay,
+  share: Share,
+  burst: u32,
+  steering: Steering<Int>?,
+  calls: [Call],
+) -> Launches {
   claim result.backups * whole <= share.units * (result.first_attempts + result.backups)
 
-  var hedger = Hedger<Int>(delay, share, burst), requests = List<Request<Int>>()
+  var hedger = Hedger<Int>(delay, share, burst, steering), requests = List<Request<Int>>()
   any_stretch(edit hedger, edit requests, calls)
 }
 
@@ -92,6 +98,7 @@ pub fn opened_requests(
   delay: Delay,
   share: Share,
   burst: u32,
+  steering: Steering<Int>?,
   calls: [Call],
 ) -> List<Request<Int>> {
   claim result.size == calls.count(call => call is :open(_, _))
@@ -99,7 +106,7 @@ pub fn opened_requests(
     every j in 0..i { result[i].id() != result[j].id() }
   }
 
-  var hedger = Hedger<Int>(delay, share, burst), requests = List<Request<Int>>()
+  var hedger = Hedger<Int>(delay, share, burst, steering), requests = List<Request<Int>>()
   for call in calls {
     invariant hedger.opened == requests.size
     invariant every i in 0..requests.size { requests[i].id() == i + 1 }
@@ -137,9 +144,23 @@ pub fn one_request(
   claim succeeds and result.endings.size <= 1
   claim succeeds and if events.any(event => event is :abandon) { result.endings.size == 1 }
 
-  // No alternative is skipped or tried twice, and every attempt has one.
+  // No alternative is tried twice, and every attempt has one. Without steering, none is skipped.
   claim succeeds and result.launched.size <= alternatives.size
-  claim succeeds and every i in 0..result.launched.size { result.launched[i].index == i }
+  claim succeeds and every i in 0..result.launched.size {
+    result.launched[i].index < alternatives.size
+      and every j in 0..i { result.launched[i].index != result.launched[j].index }
+  }
+
+  claim succeeds
+    and if (old hedger).name_of is none {
+      every i in 0..result.launched.size { result.launched[i].index == i }
+    }
+
+  // However many are sick, it isn't exhausted until every alternative has been tried and has ended.
+  claim succeeds
+    and if result.endings.first() is some(:failed(:exhausted)) {
+      result.launched.size == alternatives.size and result.canceled.is_empty()
+    }
 
   // No work is left running afterward, and none is canceled early, twice or once it has ended.
   claim succeeds and every attempt: Attempt {
@@ -164,7 +185,24 @@ pub fn one_request(
     invariant history.endings.size <= 1 and history.endings.first() == request.ending()
     invariant history.launched.size == request.race.launched
 
-    invariant every attempt in history.reported { attempt.index < history.launched.size }
+    invariant every attempt in history.launched { request.race.has_launched(attempt) }
+    invariant every attempt in history.reported { request.race.has_launched(attempt) }
+    invariant every i in 0..history.launched.size {
+      every j in 0..i { history.launched[i].index != history.launched[j].index }
+    }
+
+    invariant if (old hedger).name_of is none {
+      request.race.entrants.is_empty()
+        and (every i in 0..history.launched.size { history.launched[i].index == i })
+        and every index: Size {
+          request.race.untried.has(index) == (history.launched.size <= index < alternatives.size)
+        }
+    }
+
+    invariant if request.ending() is some(:failed(:exhausted)) {
+      history.launched.size == alternatives.size and history.canceled.is_empty()
+    }
+
     invariant if history.endings.is_empty() { history.canceled.is_empty() }
     invariant every attempt: Attempt {
       (request.race.running.has(attempt) or history.canceled.has(attempt))

@@ -37,7 +37,7 @@ test "a whole life counts the launches of every request" {
     :poll(1, at(10ms)),
   ]
 
-  expect whole_life(:fixed(10ms), 0.5, 5, calls) == Launches { first_attempts: 2, backups: 1 }
+  expect whole_life(:fixed(10ms), 0.5, 5, none, calls) == Launches { first_attempts: 2, backups: 1 }
 }
 
 test "only the calls that reach a request's own hedger launch anything" {

@@ -1,5 +1,7 @@
 // What a hedger remembers about each name: its strikes, and whether it's sick.
 
+import ./sickness { after_launch, after_strike, after_win, standing }
+
 pub type StrikeLimit = Int where it >= 1
 pub type Rest = Duration where it > 0s
 
@@ -16,18 +18,27 @@ pub data Record { condition: Condition = :well(0), era: Size = 0 }
 pub data Sick { name: Text, rest_end: MonotonicTime }
 
 // With no policy, it takes no strikes and every name stays well.
-pub type Health { pub readonly policy: Policy?, records: Map<Text, Record> = Map() }
+pub type Health { pub readonly policy: Policy?, pub readonly records: Map<Text, Record> = Map() }
 
 pub fn Health.new(policy: Policy?) -> Health { Health { policy } }
 
 pub fn Health.record(self, name: Str) -> Record { @records.get(name) else Record {} }
 
 pub fn Health.is_resting(self, name: Str, now: MonotonicTime) -> Bool {
+  claim result == sickness.is_resting(standing(self, name), now)
+
   @record(name).condition is :sick(rest_end) and now < rest_end
 }
 
 // Takes in a launch, and returns the era that its result has to be given with.
 pub fn Health.launch(edit self, name: Str, now: MonotonicTime) -> Size {
+  claim result == standing(self, name).changes and @policy == old @policy
+  claim every any_name: Text {
+    before = standing(old self, any_name)
+    standing(self, any_name)
+      == if any_name == name { after_launch(before, @policy, now) } else { before }
+  }
+
   record = @record(name)
 
   // A trial starts a new rest at once, so that other requests keep away.
@@ -39,19 +50,31 @@ pub fn Health.launch(edit self, name: Str, now: MonotonicTime) -> Size {
 }
 
 pub fn Health.strike(edit self, name: Str, era: Size, now: MonotonicTime) {
-  policy = @policy else return
-  record = @record(name)
-  :well(strikes) = record.condition else return
-  if era != record.era { return }
+  claim @policy == old @policy
+  claim every any_name: Text {
+    before = standing(old self, any_name)
+    standing(self, any_name)
+      == if any_name == name { after_strike(before, @policy, era, now) } else { before }
+  }
 
-  @records[name] = if strikes + 1 < policy.strike_limit {
-    Record { condition: :well(strikes + 1), era }
-  } else {
-    Record { condition: :sick(now + policy.rest), era: era + 1 }
+  policy = @policy else return
+  edit record = @records.get_or_insert(name, Record {})
+  if era == record.era and edit record.condition is :well(strikes) {
+    strikes += 1
+    if strikes >= policy.strike_limit {
+      record.condition = :sick(now + policy.rest)
+      record.era += 1
+    }
   }
 }
 
 pub fn Health.win(edit self, name: Str, era: Size) {
+  claim @policy == old @policy
+  claim every any_name: Text {
+    before = standing(old self, any_name)
+    standing(self, any_name) == if any_name == name { after_win(before, era) } else { before }
+  }
+
   edit record = @records.get(name) else return
   if era != record.era { return }
   if record.condition is :sick(_) { record.era += 1 }
@@ -60,8 +83,19 @@ pub fn Health.win(edit self, name: Str, era: Size) {
 
 // Returns the sick names, sorted.
 pub fn Health.sick(self) -> List<Sick> {
+  claim sickness.lists_the_sick(self, result)
+
   var sick = List<Sick>()
   for name, record in @records {
+    invariant every one: Sick {
+      sick.has(one)
+        == (not _rest.has(one.name) and standing(self, one.name).rest_end == one.rest_end)
+    }
+
+    invariant every i in 0..sick.size {
+      every j in 0..i { sick[j].name != sick[i].name }
+    }
+
     if record.condition is :sick(rest_end) { sick.push(Sick { name, rest_end }) }
   }
 

@@ -4,6 +4,7 @@
 import ./budget { Budget }
 import ./health { Health }
 import ./latencies { Wait }
+import ./sickness
 import ./untried { Untried }
 
 // The shortest wait before a backup that the budget refused is considered again.
@@ -82,7 +83,11 @@ pub type Race {
   pub readonly due: MonotonicTime = MonotonicTime.distant_past(),
 }
   claim @untried.size == @alternatives and @launched + @untried.count() == @alternatives
-  claim if @launched > 0 { @first < @alternatives and not @untried.has(@first) }
+  claim if @launched == 0 {
+    every index: Size { @untried.has(index) == (index < @alternatives) }
+  } else {
+    @first < @alternatives and not @untried.has(@first)
+  }
   claim every attempt in @running {
     attempt.hedger == @hedger
       and attempt.request == @id
@@ -227,7 +232,25 @@ fn is_resting(entrants: [Entrant], health: Health, index: Size, now: MonotonicTi
 // Takes in the results of a request that's just been won or timed out, in launch order. An attempt
 // that hasn't had its whole delay may be as quick as any, so it earns no strike.
 fn Race.judge_running(self, edit health: Health, winner: Attempt?) {
-  for attempt in @running {
+  claim health.policy == old health.policy
+  claim every name: Text {
+    sickness.standing(health, name)
+      == sickness.after_results(old health, name, @entrants, @running, winner, @deadline, @now)
+  }
+
+  for at, attempt in @running {
+    invariant every name: Text {
+      sickness.standing(health, name) == sickness.after_results(
+        old health,
+        name,
+        @entrants,
+        @running[..at],
+        winner,
+        @deadline,
+        @now,
+      )
+    }
+
     entrant = @entrants.get(attempt.index) else continue
     if winner == attempt {
       health.win(entrant.name, entrant.era)

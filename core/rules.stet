@@ -195,6 +195,18 @@ pub spec fn samples_first_attempt(
   }
 }
 
+// The attempts that are running stay in the order of their launches.
+pub spec fn keeps_launch_order(before: Race, after: Race, step: Step, reported: Attempt?) -> Bool {
+  if step.next is not :call_at(_) { return true }
+  left = if reported is some(attempt) and before.running.find(attempt) is some(position) {
+    before.running.without(position)
+  } else {
+    before.running[..]
+  }
+
+  after.running == if step.launch is some(attempt) { left + [attempt] } else { left }
+}
+
 // A request's first attempt is whichever it launches first.
 pub spec fn remembers_first(before: Race, after: Race, step: Step) -> Bool {
   after.first

@@ -22,6 +22,17 @@ pub fn Untried.count(self) -> Int { @passed_over.size + (@size - @reached) }
 pub fn Untried.choose(self, should_avoid: fn(Size) -> Bool) -> Size {
   proved require @count() > 0
 
+  claim @has(result) and result < @size
+  claim every index: Size {
+    if @has(index) {
+      if should_avoid(result) {
+        should_avoid(index) and result <= index
+      } else {
+        should_avoid(index) or result <= index
+      }
+    }
+  }
+
   for index in @passed_over {
     if not should_avoid(index) { return index }
   }

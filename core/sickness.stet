@@ -1,0 +1,187 @@
+// The rules on strikes, rests and choosing that the hedger's calls claim to keep. None of this is
+// compiled.
+
+import ./health { Health, Policy, Sick }
+import ./latencies { Wait }
+import ./race { Attempt, Entrant, Race, Step }
+
+// What's known of one name. It's sick if it has a rest's end. `changes` counts the times that it
+// has fallen sick or recovered.
+pub spec data Standing { strikes: Int, rest_end: MonotonicTime?, changes: Int }
+
+pub spec fn standing(health: Health, name: Str) -> Standing {
+  record = health.records.get(name) else return Standing { strikes: 0, rest_end: none, changes: 0 }
+  match record.condition {
+    :well(strikes) => Standing { strikes, rest_end: none, changes: record.era }
+    :sick(rest_end) => Standing { strikes: 0, rest_end, changes: record.era }
+  }
+}
+
+// A rest is over at exactly its end.
+pub spec fn is_resting(name: Standing, now: MonotonicTime) -> Bool {
+  name.rest_end is some(rest_end) and rest_end > now
+}
+
+// A strike counts against a name that's well, and hasn't changed since the attempt's launch. At the
+// limit, the name is sick and rests from now.
+pub spec fn after_strike(
+  name: Standing,
+  policy: Policy?,
+  changes_at_launch: Int,
+  now: MonotonicTime,
+) -> Standing {
+  chosen = policy else return name
+  if name.changes != changes_at_launch or name.rest_end is not none { return name }
+  if name.strikes + 1 >= chosen.strike_limit {
+    Standing { strikes: 0, rest_end: now + chosen.rest, changes: name.changes + 1 }
+  } else {
+    Standing { ..name, strikes: name.strikes + 1 }
+  }
+}
+
+// A win leaves a name well with no strikes, unless it has changed since the attempt's launch.
+pub spec fn after_win(name: Standing, changes_at_launch: Int) -> Standing {
+  if name.changes != changes_at_launch { return name }
+  Standing { strikes: 0, rest_end: none, changes: name.changes + Int(name.rest_end is not none) }
+}
+
+// Launching a sick name whose rest is over starts a new one.
+pub spec fn after_launch(name: Standing, policy: Policy?, now: MonotonicTime) -> Standing {
+  chosen = policy else return name
+  if name.rest_end is none or is_resting(name, now) { return name }
+  Standing { ..name, rest_end: now + chosen.rest }
+}
+
+// A name's standing once the attempts that were running at a win or a timeout have been taken in
+// order. The winner wins, and each other earns a strike if it ran for its delay before the
+// deadline.
+pub spec fn after_results(
+  health: Health,
+  name: Str,
+  entrants: [Entrant],
+  running: [Attempt],
+  winner: Attempt?,
+  deadline: MonotonicTime,
+  now: MonotonicTime,
+) -> Standing {
+  last = running.last() else return standing(health, name)
+  so_far = after_results(health, name, entrants, running[..running.size - 1], winner, deadline, now)
+  entrant = entrants.get(last.index) else return so_far
+  if entrant.name != name { return so_far }
+  if winner == last { return after_win(so_far, entrant.era) }
+  if min(now, deadline) - entrant.launched_at < entrant.delay { return so_far }
+  after_strike(so_far, health.policy, entrant.era, now)
+}
+
+// The list has just the sick names, each with its rest's end, in order and with no repeats.
+pub spec fn lists_the_sick(health: Health, list: [Sick]) -> Bool {
+  (every sick: Sick {
+    list.has(sick) == (standing(health, sick.name).rest_end == sick.rest_end)
+  })
+    and every i in 0..list.size {
+      every j in 0..i { list[j].name < list[i].name }
+    }
+}
+
+// A name's standing once a call's failure, if it has one, has earned its strike.
+pub spec fn after_failure(
+  health: Health,
+  name: Str,
+  race: Race,
+  failed: Attempt?,
+  now: MonotonicTime,
+) -> Standing {
+  if failed is some(attempt)
+      and race.entrants.get(attempt.index) is some(entrant)
+      and entrant.name == name {
+    after_strike(standing(health, name), health.policy, entrant.era, now)
+  } else {
+    standing(health, name)
+  }
+}
+
+// All that a call does to any name. `failed` is the running attempt whose failure it reports before
+// the deadline, if there is one.
+pub spec fn keeps_standings(
+  earlier: Health,
+  later: Health,
+  before: Race,
+  after: Race,
+  step: Step,
+  failed: Attempt?,
+) -> Bool {
+  every name: Text {
+    struck = after_failure(earlier, name, before, failed, after.now)
+    standing(later, name) == match step.next {
+      :settled(:won(winner)) => after_results(
+        earlier, name, before.entrants, before.running, winner, before.deadline, after.now,
+      )
+      :settled(:timed_out) => after_results(
+        earlier, name, before.entrants, before.running, none, before.deadline, after.now,
+      )
+      else => if step.launch is some(attempt) and name_at(before, attempt.index) == name {
+        after_launch(struck, earlier.policy, after.now)
+      } else {
+        struck
+      }
+    }
+  }
+}
+
+pub spec fn name_at(race: Race, index: Size) -> Text? {
+  if race.entrants.get(index) is some(entrant) { entrant.name } else { none }
+}
+
+// Whether an alternative is resting when a call comes to choose.
+pub spec fn rests_at(
+  health: Health,
+  race: Race,
+  index: Size,
+  failed: Attempt?,
+  now: MonotonicTime,
+) -> Bool {
+  race.entrants.get(index) is some(entrant)
+    and is_resting(after_failure(health, entrant.name, race, failed, now), now)
+}
+
+// A launch takes the earliest untried alternative that isn't resting, or the earliest if all are.
+pub spec fn chooses_earliest(
+  health: Health,
+  before: Race,
+  after: Race,
+  step: Step,
+  failed: Attempt?,
+) -> Bool {
+  attempt = step.launch else return true
+  every index: Size {
+    if before.untried.has(index) {
+      is_passable = rests_at(health, before, index, failed, after.now)
+      if rests_at(health, before, attempt.index, failed, after.now) {
+        is_passable and attempt.index <= index
+      } else {
+        is_passable or attempt.index <= index
+      }
+    }
+  }
+}
+
+// An attempt is judged by its launch's time and delay, and how often its name had changed by then.
+// Those are never altered afterward, and nor are the names.
+pub spec fn notes_launch(
+  health: Health,
+  before: Race,
+  after: Race,
+  step: Step,
+  delay: Wait,
+) -> Bool {
+  after.entrants.size == before.entrants.size and every index, entrant in after.entrants {
+    if step.launch is some(attempt) and attempt.index == index {
+      entrant.name == before.entrants[index].name
+        and entrant.launched_at == after.now
+        and entrant.delay == delay
+        and entrant.era == standing(health, entrant.name).changes
+    } else {
+      entrant == before.entrants[index]
+    }
+  }
+}
