@@ -1,7 +1,9 @@
 // Laws about any sequence of calls, on any number of requests. They count the launches that the
 // caller is told to make, so they don't rely on the hedger's own totals. Users can't import this.
 
+import ./core/race { Race }
 import ./core/rules
+import ./core/sickness
 import ./hedge { Attempt, Delay, Ending, Hedger, Outcome, Request, Share, Steering, Step }
 
 // A Share of 1, in its units.
@@ -273,17 +275,103 @@ pub fn reply_and_timer(
   require now >= request.race.deadline
   require request.race.hedger == hedger.tag and request.race.has_launched(attempt)
 
-  // Which is handled first changes neither the result, the budget nor what the delay learns.
+  // Which is handled first changes neither the result, the budget, what the delay learns nor any
+  // name's strikes or rest.
   claim succeeds
   claim request.ending() is not none and request.ending() == twin_request.ending()
   claim identical(hedger.budget, twin_hedger.budget)
   claim rules.samples(hedger.pacer) == rules.samples(twin_hedger.pacer)
+  claim every name: Text {
+    sickness.standing(hedger.health, name) == sickness.standing(twin_hedger.health, name)
+  }
 
   _ = hedger.report(edit request, attempt, outcome, now)
   _ = hedger.poll(edit request, now)
 
   _ = twin_hedger.poll(edit twin_request, now)
   _ = twin_hedger.report(edit twin_request, attempt, outcome, now)
+}
+
+// Makes calls on any requests for as long as a name stays sick. Returns the times at which it was
+// launched while its request had a well alternative left untried.
+pub fn while_sick(
+  edit hedger: Hedger<Int>,
+  edit requests: List<Request<Int>>,
+  name: Str,
+  calls: [Call],
+) -> List<MonotonicTime> {
+  spec before = sickness.standing(old hedger.health, name)
+  spec policy = old hedger.health.policy
+
+  // None is before the end of the rest that it began with, and each is a whole rest after the last.
+  claim if before.rest_end is some(rest_end) and policy is some(chosen) {
+    every i in 0..result.size {
+      result[i] >= if i == 0 { rest_end } else { result[i - 1] + chosen.rest }
+    }
+  }
+
+  era = hedger.health.record(name).era
+  var times = List<MonotonicTime>()
+  for call in calls {
+    invariant hedger.health.policy == policy
+      and sickness.standing(hedger.health, name).changes == era
+    invariant if before.rest_end is some(rest_end) and policy is some(chosen) {
+      sickness.standing(hedger.health, name).rest_end is some(latest)
+        and latest >= (if times.last() is some(last) { last + chosen.rest } else { rest_end })
+        and every i in 0..times.size {
+          times[i] >= if i == 0 { rest_end } else { times[i - 1] + chosen.rest }
+        }
+    }
+
+    step = make_call(edit hedger, edit requests, call)
+    if hedger.health.record(name).era != era { return times }
+    if call is :poll(which, _) | :report(which, _, _, _)
+        and step?.launch is some(attempt)
+        and requests.get(which) is some(request)
+        and request.race.entrants.get(attempt.index) is some(entrant)
+        and entrant.name == name
+        and has_well_untried(hedger, request.race) {
+      times.push(request.race.now)
+    }
+  }
+
+  times
+}
+
+fn has_well_untried(hedger: Hedger<Int>, race: Race) -> Bool {
+  any index in 0..race.entrants.size {
+    race.untried.has(index)
+      and hedger.health.record(race.entrants[index].name).condition is :well(_)
+  }
+}
+
+// Gives the same call to twin requests, whose hedgers may differ in any name's health. It's a
+// report if there's a reply, and otherwise a poll.
+pub fn whoever_is_sick(
+  edit hedger: Hedger<Int>,
+  edit request: Request<Int>,
+  edit twin_hedger: Hedger<Int>,
+  edit twin_request: Request<Int>,
+  reply: (Attempt, Outcome)?,
+  now: MonotonicTime,
+) -> (Step, Step) {
+  proved require identical(request, twin_request) and identical(hedger.budget, twin_hedger.budget)
+  require hedger.delay() == twin_hedger.delay()
+  require request.race.hedger == hedger.tag and request.race.hedger == twin_hedger.tag
+  require if reply is some((attempt, _)) { request.race.has_launched(attempt) }
+
+  // Sickness never changes whether something is launched, when to call, the ending or the cost.
+  claim succeeds and (result.0.launch is none) == (result.1.launch is none)
+  claim succeeds and result.0.next == result.1.next
+  claim identical(hedger.budget, twin_hedger.budget)
+
+  (attempt, outcome) =
+    reply else return (hedger.poll(edit request, now), twin_hedger.poll(edit twin_request, now))
+
+  (
+    hedger.report(edit request, attempt, outcome, now),
+    twin_hedger.report(edit twin_request, attempt, outcome, now),
+  )
 }
 
 // Returns whether the call polls a request that has launched nothing. Any other launch is a backup.

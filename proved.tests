@@ -60,3 +60,33 @@ test "a request that nothing answers launches what it can, and ends at its deadl
   expect unanswered(edit hedger, [7, 8, 9], at(0s), at(1h)) == (Ending.timed_out, at(1h))
   expect hedger.attempts() == 2
 }
+
+fn number_name(alternative: Int) -> Text { "{alternative}" }
+
+test "while a name is sick, just its trials ahead of a well one are listed" {
+  steering = Steering<Int> { strike_limit: 1, rest: 1s, name_of: number_name }
+  var hedger = Hedger<Int>(:fixed(10ms), share: 0, burst: 0, steering: steering)
+  var requests = List<Request<Int>>(), calls = List<Call>()
+  expect unanswered(edit hedger, [7], at(0s), at(1s)).0 == :timed_out
+  for which, time in [1999ms, 2s, 2s, 2999ms, 3500ms, 1s, 5s] {
+    calls.push(:open(if time == 5s { [7] } else { [7, 8] }, at(1h)))
+    calls.push(:poll(which, at(time)))
+  }
+
+  expect while_sick(edit hedger, edit requests, "7", calls) == [at(2s), at(3500ms)]
+  expect hedger.attempts() == 8
+}
+
+test "twin requests launch different alternatives at the same time" {
+  steering = Steering<Int> { strike_limit: 1, rest: 1s, name_of: number_name }
+  var hedger = with Random = FakeRandom.new() { Hedger<Int>(:fixed(10ms), 0, 0, steering) }
+  var twin = with Random = FakeRandom.new() { Hedger<Int>(:fixed(10ms), 0, 0, steering) }
+  _ = unanswered(edit hedger, [7], at(0s), at(1s))
+  _ = unanswered(edit twin, [8], at(0s), at(1s))
+
+  var request = hedger.open([7, 8], at(1h)), twin_request = twin.open([7, 8], at(1h))
+  (step, twin_step) =
+    whoever_is_sick(edit hedger, edit request, edit twin, edit twin_request, none, at(1s))
+  expect step.launch?.index == 1 and twin_step.launch?.index == 0
+  expect step.next == :call_at(at(1010ms))
+}

@@ -64,6 +64,12 @@ pub spec fn after_results(
   deadline: MonotonicTime,
   now: MonotonicTime,
 ) -> Standing {
+  spec before = standing(health, name)
+
+  // A name that's sick stays just as it is, unless it recovers.
+  claim result.changes >= before.changes
+  claim if before.rest_end is not none and result.changes == before.changes { result == before }
+
   last = running.last() else return standing(health, name)
   so_far = after_results(health, name, entrants, running[..running.size - 1], winner, deadline, now)
   entrant = entrants.get(last.index) else return so_far
