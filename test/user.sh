@@ -1,5 +1,5 @@
 #!/bin/sh
-# Adds the package to a new program, as a user would. The README's example has to print what its
+# Adds the package to a new program, as a user would. The README's examples have to print what their
 # comments say, and code that could get around a rule mustn't compile.
 set -eu
 
@@ -12,15 +12,29 @@ cd "$work/user"
 stet add "$package" acme/hedge > /dev/null
 echo '  may use Random.bytes' >> package.stet
 
-sed -n '/^```stet$/,/^```$/{/^```/!p}' "$package/README.md" > src/main.stet
-stet run > "$work/printed"
-diff - "$work/printed" <<'END'
+# Runs the README's example with that number, and compares what it prints with standard input.
+example() {
+  awk -v wanted="$1" '/^```$/ { inside = 0 } inside; /^```stet$/ { inside = ++seen == wanted }' \
+    "$package/README.md" > src/main.stet
+  stet run < /dev/null > "$work/printed"
+  diff - "$work/printed"
+}
+
+example 1 <<'END'
 ask east
 call again in 20ms
 ask west
 call again in 980ms
 cancel east
 attempt 1 won
+END
+
+example 2 <<'END'
+ask east
+east:80 rests for 10s
+ask west
+east:80 rests for 9s
+ask east
 END
 
 # Writes a program with a hedger, a request and an attempt, and then the given line.
@@ -57,5 +71,6 @@ refused unmet-trait 'var twin = copy hedger; _ = twin.poll(edit request, now)'
 refused private-field 'request.alternatives.reverse()'
 refused private-field '_ = request.race.abandon()'
 refused private-field 'hedger.budget.count_first_attempt()'
+refused private-field 'hedger.health.win("east", 0)'
 refused private-field '_ = hedge.Attempt { ..attempt, index: 1 }'
 refused literal-range '_ = hedge.Hedger<Int>(:fixed(20ms), share: 1, burst: 10)'
