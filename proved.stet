@@ -250,10 +250,19 @@ pub fn unanswered(
   var request = hedger.open(copy alternatives, deadline), now = start
   loop {
     invariant request.race.now <= now and start <= now <= max(start, deadline)
+
+    // The proof of termination only just passes if it has to find these for itself.
+    invariant request.ending() is none and request.race.deadline == deadline
+    invariant request.race.launched <= request.race.alternatives == alternatives.size
     decreases ((max(start, deadline) - now).micros(), alternatives.size - request.race.launched)
 
+    spec launched = request.race.launched
     match hedger.poll(edit request, now).next {
-      :call_at(time) => now = time
+      :call_at(time) => {
+        // Each pass moves the time on or launches something.
+        prove now <= time <= deadline and (time > now or request.race.launched > launched)
+        now = time
+      }
       :settled(ending) => return (ending, now)
       :already_settled => {}
     }
