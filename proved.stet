@@ -189,9 +189,6 @@ pub fn one_request(
 
     invariant every attempt in history.launched { request.race.has_launched(attempt) }
     invariant every attempt in history.reported { request.race.has_launched(attempt) }
-    invariant every i in 0..history.launched.size {
-      every j in 0..i { history.launched[i].index != history.launched[j].index }
-    }
 
     invariant if (old hedger).name_of is none {
       request.race.entrants.is_empty()
@@ -251,9 +248,8 @@ pub fn unanswered(
   loop {
     invariant request.race.now <= now and start <= now <= max(start, deadline)
 
-    // The proof of termination only just passes if it has to find these for itself.
+    // The proof of termination only just passes if it has to find this for itself.
     invariant request.ending() is none and request.race.deadline == deadline
-    invariant request.race.launched <= request.race.alternatives == alternatives.size
     decreases ((max(start, deadline) - now).micros(), alternatives.size - request.race.launched)
 
     spec launched = request.race.launched

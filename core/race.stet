@@ -238,19 +238,7 @@ fn Race.judge_running(self, edit health: Health, winner: Attempt?) {
       == sickness.after_results(old health, name, @entrants, @running, winner, @deadline, @now)
   }
 
-  for at, attempt in @running {
-    invariant every name: Text {
-      sickness.standing(health, name) == sickness.after_results(
-        old health,
-        name,
-        @entrants,
-        @running[..at],
-        winner,
-        @deadline,
-        @now,
-      )
-    }
-
+  for attempt in @running {
     entrant = @entrants.get(attempt.index) else continue
     if winner == attempt {
       health.win(entrant.name, entrant.era)
