@@ -26,17 +26,13 @@ None.
 - Only an attempt's first report counts, so one that has failed can't go on to win.
 - An attempt that reports at or after the deadline has ended, so it isn't canceled. Whatever it reports, it counts as having timed out.
 - An adaptive delay is read when an attempt is launched. A later change to it doesn't move a backup that's already scheduled.
-- Whichever attempt a request launches first earns allowance, needs none and supplies the latency. Passing over an alternative costs nothing.
-- An attempt earns its name a strike if it reports failure before the deadline. So does one that's still running when its request is won by another or times out, if it had run for at least the delay read at its launch. Running time stops at the deadline, and an attempt that reports at or after it counts as still running then.
-- A win clears its name's strikes. Abandoning, a repeated report and a report after settling count for nothing.
 - A step's results are taken in launch order. So if a request has one name twice, the first attempt's strike can make it sick before the second's win is looked at, and that win then doesn't count.
 - A failure's strike is counted before the same call chooses its replacement.
-- At the strike limit a name is sick, and rests from that call's time as its request counts time, even if that's past the deadline. More strikes change nothing, and only a win makes it well.
-- An attempt counts neither way if its name has fallen sick or recovered since its launch, though it can still win its request.
-- A rest is over at exactly its end, by the time of the request that's choosing. Launching a sick name whose rest is over is a trial, which starts a new rest at once. Launching one that's resting leaves its rest unchanged.
+- A name that falls sick rests from that call's time as its request counts time, even if that's past the deadline.
+- A rest is over at exactly its end, by the time of the request that's choosing.
 - Names are compared and sorted byte by byte, and are read once, when the request is opened.
 
-## Limits that the owner has accepted
+The owner has accepted these limits:
 - A request can fail as `over_budget` with alternatives untried, since replacing a failure takes allowance.
 - A hedger that replaces another can't finish its requests.
 - A first attempt that a short deadline cuts off counts for as long as it ran, so it passes for a quick one and can lower an adaptive delay.
