@@ -8,22 +8,27 @@ None.
 2. The first success that I report before the deadline is the only winner. One at or after the deadline never wins, even if the hedger hasn't yet been told that the time is up.
 3. When my request settles, each attempt that's still running is canceled exactly once, and no other attempt ever is.
 4. A request that nothing answers still ends: in failure once nothing is running and nothing more can be launched, or else at its deadline. I'm never told to sleep past that.
-5. Across all my requests, at every moment, backups are at most my chosen share of the attempts launched. Every attempt after a request's first is a backup, wherever it stands in my list, and even if it replaces a failure.
+5. Across all my requests, at every moment, backups are at most my chosen share of the attempts launched. Every attempt after a request's first is a backup, wherever it stands in my list, and even if it replaces a failure. A backup that counts as unsent stops being a backup or an attempt, here and in rule 6.
 6. However long things have been quiet, a burst of backups is no larger than my cap plus what new requests earn meanwhile, rounded up.
-7. Each launch takes the earliest of my untried alternatives that isn't resting, or the earliest of them if all are. Each is tried at most once, and a backup isn't launched before its delay is up unless an attempt has failed. They stay as I gave them, even after the request settles.
+7. Each launch takes the earliest of my untried alternatives that isn't resting, or the earliest of them if all are. Each is tried at most once, and a backup isn't launched before its delay is up unless an attempt has failed or was unsent. They stay as I gave them, even after the request settles.
 8. A reply to one request never wins, fails or changes another, even if they have different hedgers. Requests affect each other only through their hedger's budget, delay and record of each name.
 9. Only the hedger that opened my request pays for its backups, earns allowance from it or learns its latency and its attempts' results. Any other refuses it.
 10. While a name stays sick, it's launched ahead of an untried well one at most once per rest, however many requests are under way.
-11. Sickness changes only which alternative is launched, never whether or when. Even if all are sick my request is tried, and it's exhausted only when every alternative has failed.
+11. Sickness changes only which alternative is launched, never whether or when. Even if all are sick my request is tried, and it's exhausted only when every alternative has failed or was unsent.
 12. Memory may grow with the number of names, but not with the number of requests served.
+13. A backup's allowance comes back at most once, and only when that backup counts as unsent.
+14. An attempt that counts as unsent never wins, is never canceled and never earns a strike.
 
 ## Other rules
 - A call launches at most one attempt, and the delay runs from the last launch. So a late call doesn't set off several backups at once.
 - A backup that the budget refused stays due, and any later call may launch it. The hedger asks to be called when the request is twice as old, and at least 1 ms later.
 - A time that's earlier than one already given for the same request counts as that later time.
 - A request that's past its deadline at its first call launches nothing and earns no allowance. Otherwise, one with no alternatives ends as `exhausted`.
-- A failure makes the next backup due at once, even if other attempts are still running.
+- A failure or an unsent attempt makes the next backup due at once, even if other attempts are still running.
 - Only an attempt's first report counts, so one that has failed can't go on to win.
+- Unsent counts only as an attempt's first report, before the deadline, on a request that hasn't settled. It uses up its alternative, and changes no name's strikes or rest, so an unsent trial still uses up that rest's trial.
+- An unsent backup leaves the allowance at just what it would be if that backup had never been launched, before the same call decides on a replacement. So whatever the cap would have cut off meanwhile doesn't come back.
+- An unsent first attempt is still its request's first. It stays in the figures, keeps what it earned and gives no latency.
 - An attempt that reports at or after the deadline has ended, so it isn't canceled. Whatever it reports, it counts as having timed out.
 - An adaptive delay is read when an attempt is launched. A later change to it doesn't move a backup that's already scheduled.
 - A step's results are taken in launch order. So if a request has one name twice, the first attempt's strike can make it sick before the second's win is looked at, and that win then doesn't count.
