@@ -330,10 +330,10 @@ pub fn Hedger.delay(self) -> Wait {
 }
 
 // Returns how many attempts have been launched, including backups.
-pub fn Hedger.attempts(self) -> Int { @budget.first_attempts + @budget.backups }
+pub fn Hedger.attempts(self) -> Int { @budget.first_attempts + @budget.backups() }
 
 // Returns how many backups have been launched.
-pub fn Hedger.backups(self) -> Int { @budget.backups }
+pub fn Hedger.backups(self) -> Int { @budget.backups() }
 
 // Returns how many backups the budget could pay for right now.
 pub fn Hedger.allowance(self) -> Int { @budget.allowance() }

@@ -3,6 +3,11 @@
 // For a share s, "backups <= s * (firsts + backups)" is the same as
 // "backups * (1 - s) <= firsts * s". So each first attempt earns s of credit, and each backup costs
 // 1 - s. Credit is counted in whole millionths, so nothing is rounded.
+//
+// A backup that was never sent is refunded as if it hadn't been paid for. The credit would then
+// have been higher ever since, and the cap might have cut some of that off. To refund that part too
+// would let a burst exceed the cap, so the budget remembers how high the credit has been since each
+// backup.
 
 // A fraction of all attempts, such as 0.05. It's below 1, since every request has a first attempt.
 pub type Share = Decimal(6) where 0 <= it < 1
@@ -10,21 +15,32 @@ pub type Share = Decimal(6) where 0 <= it < 1
 // A Share of 1, in millionths.
 pub const whole = 1_000_000
 
+// The credit before the backup with that number was paid for.
+pub data Peak { backup: Size, credit: Size }
+
 pub type Budget {
   pub readonly share: Share,
   pub readonly burst: u32,
   pub readonly first_attempts: Size = 0,
-  pub readonly backups: Size = 0,
+
+  // How many backups have been paid for, which numbers them from 1, and how many were refunded.
+  pub readonly paid: Size = 0,
+  pub readonly refunded: Size = 0,
   pub readonly credit: Size = 0,
+
+  // Only those that the credit hasn't climbed back to, so each is lower than the one before.
+  pub readonly peaks: List<Peak> = [],
 }
   // All credit, whether it's spent or saved, was earned.
-  claim @backups * (whole - @share.units) + @credit <= @first_attempts * @share.units
+  claim (@paid - @refunded) * (whole - @share.units) + @credit <= @first_attempts * @share.units
 
   // What's saved never pays for more than `burst` backups.
   claim @credit < (@burst + 1) * (whole - @share.units)
 
 // A budget starts empty, since a backup on credit would exceed the share.
 pub fn Budget.new(share: Share, burst: u32) -> Budget { Budget { share, burst } }
+
+pub fn Budget.backups(self) -> Int { @paid - @refunded }
 
 // Returns how many backups could be launched right now.
 pub fn Budget.allowance(self) -> Int {
@@ -37,28 +53,44 @@ pub fn Budget.allowance(self) -> Int {
 }
 
 pub fn Budget.count_first_attempt(edit self) {
-  claim @first_attempts == old @first_attempts + 1 and @backups == old @backups
+  claim @first_attempts == old @first_attempts + 1 and @backups() == (old self).backups()
 
-  // The cap leaves room for part of one more backup. Otherwise a small burst would lose the change
-  // from each backup, and never reach the share.
-  cap = (Int(@burst) + 1) * backup_cost(@share) - 1
-  @credit = min(@credit + @share.units, cap)
+  @credit = min(@credit + @share.units, cap(@share, @burst))
+  while @peaks.last() is some(last) and last.credit <= @credit { _ = @peaks.pop() }
   @first_attempts += 1
 }
 
 // Pays for a backup and returns true, or returns false if there's no allowance.
 pub fn Budget.try_backup(edit self) -> Bool {
   claim result == ((old self).allowance() > 0)
-  claim @backups == old @backups + Int(result) and @first_attempts == old @first_attempts
+  claim @backups() == (old self).backups() + Int(result) and @first_attempts == old @first_attempts
 
   // The rule as the user chose it, without the credit.
-  claim @backups * whole <= @share.units * (@first_attempts + @backups)
+  claim @backups() * whole <= @share.units * (@first_attempts + @backups())
 
   cost = backup_cost(@share)
   if @credit < cost { return false }
+  @paid += 1
+  @peaks.push(Peak { backup: @paid, credit: @credit })
   @credit -= cost
-  @backups += 1
   true
 }
 
+// Leaves the budget as it would be if the backup with that number had never been paid for.
+pub fn Budget.refund(edit self, backup: Size) {
+  later = @peaks.partition_point(peak => peak.backup <= backup)
+  highest = @peaks.get(later)?.credit else @credit
+  amount = min(backup_cost(@share), cap(@share, @burst) - highest)
+
+  @refunded += 1
+  @credit += amount
+  for edit peak in @peaks[later..] { peak.credit += amount }
+  overtaken = @peaks[..later].partition_point(peak => peak.credit > highest + amount)
+  @peaks.remove_range(overtaken, later)
+}
+
 fn backup_cost(share: Share) -> Int { whole - share.units }
+
+// The cap leaves room for part of one more backup. Otherwise a small burst would lose the change
+// from each backup, and never reach the share.
+fn cap(share: Share, burst: u32) -> Int { (Int(burst) + 1) * backup_cost(share) - 1 }

@@ -140,11 +140,11 @@ pub spec fn pays_for_launch(before: Budget, after: Budget, step: Step, is_first:
     and after.burst == before.burst
     and if is_first {
       after.first_attempts == before.first_attempts + 1
-        and after.backups == before.backups
+        and after.backups() == before.backups()
         and after.credit == min(earned, (before.burst + 1) * (whole - before.share.units) - 1)
     } else {
       after.first_attempts == before.first_attempts
-        and after.backups == before.backups + 1
+        and after.backups() == before.backups() + 1
         and after.credit == earned - whole
     }
 }
