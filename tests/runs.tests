@@ -1,0 +1,84 @@
+// Helpers that play requests as a user would, and put their steps into words. Times are in
+// milliseconds.
+
+import hedge { Attempt, Delay, Hedger, Outcome, Request, Share, Steering, Step, StrikeLimit }
+
+pub fn at(ms: Int) -> MonotonicTime { MonotonicTime.distant_past() + 1h + ms * 1ms }
+
+fn own_name(name: Text) -> Text { name }
+
+pub fn steered(
+  share: Share = 0,
+  strike_limit: StrikeLimit = 1,
+  delay: Delay = :fixed(20ms),
+) -> Hedger<Text> {
+  Hedger<Text>(delay, share, burst: 10, steering: Steering {
+    strike_limit,
+    rest: 1s,
+    name_of: own_name,
+  })
+}
+
+// A request, the attempts that it has launched, and its latest step in words.
+pub data Run { request: Request<Text>, attempts: List<Attempt> = [], told: Text = "" }
+
+pub fn Run.follow(edit self, step: Step) {
+  names = @request.alternatives
+  var parts = List<Text>()
+  if step.launch is some(attempt) {
+    @attempts.push(attempt)
+    parts.push("launch {names[attempt.index]}")
+  }
+
+  for attempt in step.cancel { parts.push("cancel {names[attempt.index]}") }
+  parts.push(match step.next {
+    :call_at(time) => "call at {(time - at(0)).ms()}"
+    :settled(:won(attempt)) => "{names[attempt.index]} won"
+    :settled(:failed(reason)) => "{reason}"
+    :settled(:timed_out) => "timed out"
+    :already_settled => "already settled"
+  })
+
+  @told = parts.join(", ")
+}
+
+pub fn start(
+  edit hedger: Hedger<Text>,
+  ms: Int,
+  timeout: Int = 100,
+  names: [Text] = ["A", "B", "C"],
+) -> Run {
+  var run = Run { request: hedger.open(names, at(ms + timeout)) }
+  run.poll(edit hedger, ms)
+  run
+}
+
+pub fn Run.poll(edit self, edit hedger: Hedger<Text>, ms: Int) {
+  @follow(hedger.poll(edit @request, at(ms)))
+}
+
+// Reports the attempt at that position in the request's list.
+pub fn Run.report(edit self, edit hedger: Hedger<Text>, index: Int, outcome: Outcome, ms: Int) {
+  attempt = @attempts.first_where(it => it.index == index) else panic("that wasn't launched")
+  @follow(hedger.report(edit @request, attempt, outcome, at(ms)))
+}
+
+// Starts a request, and reports its first attempt 1 ms later.
+pub fn quick(
+  edit hedger: Hedger<Text>,
+  ms: Int,
+  outcome: Outcome,
+  names: [Text] = ["A", "B", "C"],
+) -> Run {
+  var run = start(edit hedger, ms, names: names)
+  run.report(edit hedger, run.attempts[0].index, outcome, ms + 1)
+  run
+}
+
+pub fn listed(hedger: Hedger<Text>) -> Text {
+  hedger.sick().map(sick => "{sick.name} until {(sick.rest_end - at(0)).ms()}").join(", ")
+}
+
+pub const a = 0
+pub const b = 1
+pub const c = 2
