@@ -77,7 +77,7 @@ pub unique type Request<T: Owned> {
   // Between calls, a request that's under way always has an attempt running.
   claim if @race.ending is none and @race.launched > 0 { not @race.running.is_empty() }
 
-  // Until it settles, only a failure stops its first attempt.
+  // Until it settles, its first attempt only stops by failing or being unsent.
   claim if @race.ending is none {
     @race.has_first_failed == (@race.launched > 0 and not rules.is_first_running(@race))
   }
@@ -329,10 +329,10 @@ pub fn Hedger.delay(self) -> Wait {
   @pacer.delay()
 }
 
-// Returns how many attempts have been launched, including backups.
+// Returns how many attempts have been launched, including backups, apart from the unsent backups.
 pub fn Hedger.attempts(self) -> Int { @budget.first_attempts + @budget.backups() }
 
-// Returns how many backups have been launched.
+// Returns how many backups have been launched, apart from those that were unsent.
 pub fn Hedger.backups(self) -> Int { @budget.backups() }
 
 // Returns how many backups the budget could pay for right now.

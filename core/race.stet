@@ -12,15 +12,28 @@ const min_recheck = 1ms
 
 // One try at a request. `request` is the request's id, and `index` is the position of the
 // alternative that it uses. `hedger` is the random tag of the hedger that opened the request.
-pub type Attempt { pub readonly hedger: Int, pub readonly request: Int, pub readonly index: Size }
+pub type Attempt {
+  pub readonly hedger: Int,
+  pub readonly request: Int,
+  pub readonly index: Size,
+
+  // The number that the budget gave it, or 0 for a first attempt.
+  internal readonly backup: Size,
+}
 
 Attempt is Equal
 
-pub type Outcome = succeeded | failed
+// How an attempt ended.
+// - `succeeded`: it got an answer.
+// - `failed`: it was sent, and got no answer that will do.
+// - `unsent`: it never left the caller's program. That's like a failure for its request, but it
+//   earns no strike, and a backup's allowance goes back to the hedger.
+pub type Outcome = succeeded | failed | unsent
 
 // Why a request failed.
-// - `exhausted`: every alternative was tried, and failed.
-// - `over_budget`: every attempt failed, and there was no allowance to try the next alternative.
+// - `exhausted`: every alternative was tried, and failed or was unsent.
+// - `over_budget`: every attempt failed or was unsent, and there was no allowance to try the next
+//   alternative.
 // - `abandoned`: the caller gave up on it.
 pub type Reason = exhausted | over_budget | abandoned
 
@@ -73,6 +86,8 @@ pub type Race {
 
   // The position of the attempt that was launched first, once there is one. The rest are backups.
   pub readonly first: Size = 0,
+
+  // Being unsent counts as failing here.
   pub readonly has_first_failed: Bool = false,
 
   // The latest time that any call has given.
@@ -157,11 +172,13 @@ pub fn Race.report(
     }
 
     @running.remove(position)
-    if @entrants.get(attempt.index) is some(entrant) {
+    if outcome == :unsent {
+      if attempt.index != @first { budget.refund(attempt.backup) }
+    } else if @entrants.get(attempt.index) is some(entrant) {
       health.strike(entrant.name, entrant.era, @now)
     }
 
-    // There's no reason to wait out the delay for an attempt that has failed.
+    // There's no reason to wait out the delay for an attempt that won't answer.
     @due = @now
     if attempt.index == @first { @has_first_failed = true }
   }
@@ -181,8 +198,8 @@ pub fn Race.has_launched(self, attempt: Attempt) -> Bool {
     and not @untried.has(attempt.index)
 }
 
-// Returns how long the first attempt ran, unless it failed before the deadline or was never
-// launched.
+// Returns how long the first attempt ran, unless it failed or was unsent before the deadline, or
+// was never launched.
 //
 // If a backup won or the deadline came, the true latency is longer, but this still ranks the
 // attempt among the slow ones, unless its deadline was shorter than the delay. Timing only the
@@ -217,7 +234,8 @@ fn Race.launch_if_due(
     entrant.era = health.launch(entrant.name, @now)
   }
 
-  attempt = Attempt { hedger: @hedger, request: @id, index }
+  backup = if @launched == 0 { 0 } else { budget.paid }
+  attempt = Attempt { hedger: @hedger, request: @id, index, backup }
   @untried.remove(index)
   @launched += 1
   @running.push(attempt)
