@@ -2,7 +2,7 @@
 // histories where the hedger keeps totals, counts time in milliseconds, and calls none of its code.
 
 import hedge {
-  Adaptive, Attempt, Delay, Ending, Hedger, Percentile, Request, Share, Steering, Step,
+  Adaptive, Attempt, Delay, Ending, Hedger, Outcome, Percentile, Request, Share, Steering, Step,
 }
 import random
 
@@ -13,10 +13,18 @@ const min_samples = 2
 data Settings { share_percent: Int, burst: u32, delay: Int, percentile: Int?, sickness: Sickness? }
 data Sickness { limit: Int, rest: Int }
 
-type Status = running | failed | succeeded | too_late | canceled
+type Status = running | failed | unsent | succeeded | too_late | canceled
 
-// `logged` is how long the model's log was at the launch.
-data Launch { index: Int, time: Int, delay: Int, logged: Int, status: Status = :running }
+// `logged` is how long the model's log was at the launch, and `place` is where it is in the
+// history.
+data Launch {
+  index: Int,
+  time: Int,
+  delay: Int,
+  logged: Int,
+  place: Int,
+  status: Status = :running,
+}
 
 data ModelRequest {
   alternatives: List<Int>,
@@ -27,7 +35,7 @@ data ModelRequest {
   now: Int = 0,
 }
 
-type Kind = first | backup
+type Kind = first | backup | unsent_backup
 
 // What has happened to a name. A trial and falling sick have their times.
 type Happening = struck | cleared | fell_sick(Int) | tried(Int) | recovered
@@ -42,10 +50,13 @@ data Model {
 // A Step, with positions for its attempts and words for the rest.
 data Answer { launch: Int? = none, cancel: List<Int> = [], next: Text }
 
+// The history as it would be if the unsent backups had never been launched.
+fn Model.counted(self) -> List<Kind> { @history.filter(kind => kind != :unsent_backup) }
+
 // Whether one more backup keeps the whole history within the share, and leaves no recent stretch of
 // it more than a burst ahead of what it earned.
 fn Model.allows_backup(self) -> Bool {
-  history = @history + [Kind.backup]
+  history = @counted() + [Kind.backup]
   for from in 0..history.size {
     stretch = history[from..]
     excess = 100 * stretch.count(kind => kind == :backup) - @settings.share_percent * stretch.size
@@ -140,7 +151,7 @@ fn ModelRequest.settle(edit self, ending: Str) -> Answer {
 }
 
 fn Model.finish(edit self, edit request: ModelRequest, ending: Str) -> Answer {
-  if request.launches.first() is some(first) and first.status != :failed {
+  if request.launches.first() is some(first) and first.status is not :failed | :unsent {
     @samples.push(min(request.now, request.deadline) - first.time)
   }
 
@@ -161,9 +172,13 @@ fn Model.call(edit self, edit request: ModelRequest, time: Int, reply: (Int, Sta
   request.now = max(request.now, time)
   if reply is some((index, status)) and request.launches[index].status == :running {
     request.launches[index].status = if request.now < request.deadline { status } else { :too_late }
-    if status == :failed { request.has_failure_since_launch = true }
+    if status is :failed | :unsent { request.has_failure_since_launch = true }
     if request.launches[index].status == :failed {
       @count_result(request, request.launches[index], has_won: false)
+    }
+
+    if request.launches[index].status == :unsent and index > 0 {
+      @history[request.launches[index].place] = :unsent_backup
     }
   }
 
@@ -177,9 +192,17 @@ fn Model.call(edit self, edit request: ModelRequest, time: Int, reply: (Int, Sta
   is_wanted =
     count < request.alternatives.size and (request.has_failure_since_launch or request.now >= due)
   if is_wanted and (count == 0 or @allows_backup()) {
+    place = @history.size
     @history.push(if count == 0 { :first } else { :backup })
     index = @choose(request)
-    request.launches.push(Launch { index, time: request.now, delay: @delay(), logged: @log.size })
+    request.launches.push(Launch {
+      index,
+      time: request.now,
+      delay: @delay(),
+      logged: @log.size,
+      place,
+    })
+
     request.has_failure_since_launch = false
     wake = if count + 1 < request.alternatives.size {
       request.now + @delay()
@@ -190,7 +213,7 @@ fn Model.call(edit self, edit request: ModelRequest, time: Int, reply: (Int, Sta
     return Answer { launch: index, next: "call at {min(wake, request.deadline)}" }
   }
 
-  if request.launches.all(launch => launch.status == :failed) {
+  if request.launches.all(launch => launch.status is :failed | :unsent) {
     return @finish(edit request, if is_wanted { "over_budget" } else { "exhausted" })
   }
 
@@ -246,8 +269,8 @@ type Pair {
 }
 
 // Makes random calls on both, mostly about the newest requests, and returns the answers and the
-// model's log.
-fn compare(seed: u32, is_steered: Bool) -> (List<Answer>, List<(Text, Happening)>) {
+// model.
+fn compare(seed: u32, is_steered: Bool, has_unsent: Bool) -> (List<Answer>, Model) {
   var rng = random.new(seed)
   settings = Settings {
     share_percent: max(rng.below(100), rng.below(100)),
@@ -285,21 +308,18 @@ fn compare(seed: u32, is_steered: Bool) -> (List<Answer>, List<(Text, Happening)
           pair.model.settle("abandoned")
         },
       )
-    } else if action < 12 and not pair.attempts.is_empty() {
-      index = rng.below(pair.attempts.size)
-      is_success = action < 5
+    } else if action < (if has_unsent { 22 } else { 12 }) and not pair.attempts.is_empty() {
+      // The newest attempt is the likeliest to be a backup that's still running.
+      index = if action >= 15 { pair.attempts.size - 1 } else { rng.below(pair.attempts.size) }
+      (outcome, status) = match action {
+        0..5 => (Outcome.succeeded, Status.succeeded)
+        5..12 => (Outcome.failed, Status.failed)
+        else => (Outcome.unsent, Status.unsent)
+      }
+
       (
-        hedger.report(
-          edit pair.request,
-          pair.attempts[index],
-          if is_success { :succeeded } else { :failed },
-          at(time),
-        ),
-        model.call(
-          edit pair.model,
-          time,
-          (index, if is_success { Status.succeeded } else { Status.failed }),
-        ),
+        hedger.report(edit pair.request, pair.attempts[index], outcome, at(time)),
+        model.call(edit pair.model, time, (index, status)),
       )
     } else {
       (hedger.poll(edit pair.request, at(time)), model.call(edit pair.model, time, none))
@@ -311,26 +331,33 @@ fn compare(seed: u32, is_steered: Bool) -> (List<Answer>, List<(Text, Happening)
     expect pair.request.ending() == pair.ending
     expect hedger.delay() == model.delay() * 1ms
     expect hedger.allowance() == model.allowance()
-    expect hedger.attempts() == model.history.size
+    expect hedger.attempts() == model.counted().size
     expect hedger.backups() == model.history.count(kind => kind == :backup)
     expect hedger.sick().map(sick => (sick.name, sick.rest_end)) == model.sick()
     if step.launch is some(attempt) { pair.attempts.push(attempt) }
     answers.push(expected)
   }
 
-  (answers, model.log)
+  (answers, model)
 }
 
-test "the hedger agrees with the model" (seed: u32) { _ = compare(seed, is_steered: false) }
+test "the hedger agrees with the model" (seed: u32) {
+  _ = compare(seed, is_steered: false, has_unsent: false)
+}
 
 test "a hedger that steers agrees with the model" (seed: u32) {
-  _ = compare(seed, is_steered: true)
+  _ = compare(seed, is_steered: true, has_unsent: false)
+}
+
+test "a hedger agrees with the model when attempts are unsent" (seed: u32, is_steered: Bool) {
+  _ = compare(seed, is_steered, has_unsent: true)
 }
 
 test "the random calls reach every ending, and cancel several attempts at once" {
   is_steered = each(false, true)
+  has_unsent = each(false, true)
   var answers = List<Answer>()
-  for seed in 0..20 { answers.append(compare(u32(seed), is_steered).0) }
+  for seed in 0..20 { answers.append(compare(u32(seed), is_steered, has_unsent).0) }
   for ending in ["0 won", "2 won", "exhausted", "over_budget", "abandoned", "timed out"] {
     expect answers.any(answer => answer.next == ending)
   }
@@ -340,9 +367,15 @@ test "the random calls reach every ending, and cancel several attempts at once" 
 }
 
 test "the random calls make names sick, try them and cure them" {
-  happenings =
-    [0, 1, 2, 3, 4].flat_map(seed => compare(u32(seed), is_steered: true).1.map(entry => entry.1))
+  happenings = [0, 1, 2, 3, 4].flat_map(
+    seed => compare(u32(seed), is_steered: true, has_unsent: false).1.log.map(entry => entry.1)
+  )
   expect happenings.count(it => it is :fell_sick(_)) >= 10
   expect happenings.count(it => it is :tried(_)) >= 10
   expect happenings.count(it => it == :recovered) >= 10
+}
+
+test "the random calls leave many backups unsent" {
+  models = List.filled_by(20, seed => compare(u32(seed), is_steered: false, has_unsent: true).1)
+  expect models.sum(model => model.history.count(kind => kind == :unsent_backup)) >= 50
 }
