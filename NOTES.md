@@ -1,7 +1,7 @@
 # Notes
 
 ## Open questions
-None.
+- Is it all right that a very old backup may get back less than its due? To return allowance exactly "as if it hadn't been spent", the hedger would have to remember something of every backup in a long, slow drain of the budget, which rule 12 forbids. So the return is exact for the latest `burst` + 4,096 backups at least. An older one may get back less, and never more.
 
 ## Rules that must always hold
 1. My request settles once, and nothing that's reported afterward changes the result or launches anything.

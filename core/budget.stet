@@ -15,6 +15,9 @@ pub type Share = Decimal(6) where 0 <= it < 1
 // A Share of 1, in millionths.
 pub const whole = 1_000_000
 
+// How many peaks are always kept, besides one for each backup in a burst.
+const spare_peaks = 4096
+
 // The credit before the backup with that number was paid for.
 pub data Peak { backup: Size, credit: Size }
 
@@ -36,6 +39,9 @@ pub type Budget {
 
   // What's saved never pays for more than `burst` backups.
   claim @credit < (@burst + 1) * (whole - @share.units)
+
+  // Its memory depends on the burst, and not on how many requests there have been.
+  claim @peaks.size <= 2 * (@burst + spare_peaks)
 
 // A budget starts empty, since a backup on credit would exceed the share.
 pub fn Budget.new(share: Share, burst: u32) -> Budget { Budget { share, burst } }
@@ -73,7 +79,25 @@ pub fn Budget.try_backup(edit self) -> Bool {
   @paid += 1
   @peaks.push(Peak { backup: @paid, credit: @credit })
   @credit -= cost
+
+  // While the cap is too far off for every refund together to reach it, the peaks make no
+  // difference. Otherwise the oldest give way, since a slow drain would leave one for each backup.
+  kept = Int(@burst) + spare_peaks
+  if (cap(@share, @burst) - @peaks[0].credit) / cost >= @paid {
+    merge_oldest(edit @peaks, kept: 1)
+  } else if @peaks.size > 2 * kept {
+    merge_oldest(edit @peaks, kept)
+  }
+
   true
+}
+
+// Makes one peak of the oldest, as high as the highest. That can lower a refund, but never raise
+// one.
+fn merge_oldest(edit peaks: List<Peak>, kept: Int) {
+  merged = peaks.size - kept
+  peaks[merged].credit = peaks[0].credit
+  peaks.remove_range(0, merged)
 }
 
 // Leaves the budget as it would be if the backup with that number had never been paid for.

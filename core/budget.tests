@@ -104,3 +104,34 @@ fn explore(budget: Budget, history: [Entry], calls: Int) {
 test "after any few calls, the credit is as if the refunded backups had never been paid for" {
   explore(Budget(each(0.3, 0.5, 0.6, 0.8), each(1, 2, 3, 6)), [], calls: 10)
 }
+
+// Saves up for that many requests, and then has each of 20,000 take one backup.
+fn drained(share: Share, burst: u32, quiet: Int) -> (Budget, List<Entry>) {
+  var budget = Budget(share, burst), history = List.filled(quiet, Entry.first_attempt)
+  for _ in 0..quiet { budget.count_first_attempt() }
+  for _ in 0..20_000 {
+    budget.count_first_attempt()
+    expect budget.try_backup()
+    history.extend([Entry.first_attempt, Entry.backup(budget.paid)])
+  }
+
+  (budget, history)
+}
+
+test "a slow drain keeps few peaks, and only a very old backup's refund falls short" {
+  (budget, history) = drained(0.499999, burst: 10, quiet: 100)
+  expect budget.peaks.size <= 8212
+  for (number, shortfall) in [(20_000, 0), (20_000 - 4105, 0), (5000, 10_000)] {
+    var refunding = copy budget
+    refunding.refund(number)
+    expect refunding.credit + shortfall
+      == replayed(0.499999, 10, history.filter(entry => entry != :backup(number)))
+  }
+}
+
+test "a cap that's out of reach needs one peak, and every refund is whole" {
+  var budget = drained(0.25, burst: 0xffff_ffff, quiet: 40_000).0
+  expect budget.peaks.size == 1 and budget.allowance() == 0
+  for number in 1..=20_000 { budget.refund(number) }
+  expect budget.allowance() == 20_000
+}
