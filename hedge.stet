@@ -194,7 +194,14 @@ pub fn Hedger.poll(edit self, edit request: Request<T>, now: MonotonicTime) -> S
       and rules.ends_in_time(before, request.race, @budget, result, now)
       and rules.launches_untried(before, request.race, result)
       and rules.remembers_first(before, request.race, result)
-      and rules.pays_for_launch(old @budget, @budget, result, is_first: before.launched == 0)
+      and rules.pays_for_launch(
+        old @budget,
+        @budget,
+        result,
+        is_first: before.launched == 0,
+        unsent: none,
+      )
+      and rules.remembers_peaks(old @budget, @budget, unsent: none)
       and rules.launches_when_due(
         before,
         request.race,
@@ -202,6 +209,7 @@ pub fn Hedger.poll(edit self, edit request: Request<T>, now: MonotonicTime) -> S
         result,
         old @delay(),
         has_failed: false,
+        unsent: none,
       )
       and rules.sleeps_by_age(before, request.race, result)
   }
@@ -241,6 +249,13 @@ pub fn Hedger.report(
 ) -> Step fails WrongHedger | WrongRequest {
   spec before = old request.race
   spec is_news = before.running.has(attempt)
+  spec is_counted = is_news and max(before.now, now) < before.deadline
+  spec is_unsent = is_counted and outcome == :unsent
+  spec unsent_backup = if is_unsent and attempt.index != before.first {
+    some(attempt)
+  } else {
+    none
+  }
 
   claim identical(request.alternatives, old request.alternatives)
   claim fails
@@ -261,22 +276,28 @@ pub fn Hedger.report(
       and rules.ends_in_time(before, request.race, @budget, result, now)
       and rules.launches_untried(before, request.race, result)
       and rules.remembers_first(before, request.race, result)
-      and rules.pays_for_launch(old @budget, @budget, result, is_first: before.launched == 0)
+      and rules.pays_for_launch(
+        old @budget,
+        @budget,
+        result,
+        is_first: before.launched == 0,
+        unsent: unsent_backup,
+      )
+      and rules.remembers_peaks(old @budget, @budget, unsent_backup)
       and rules.launches_when_due(
         before,
         request.race,
         old @budget,
         result,
         old @delay(),
-        has_failed: is_news and outcome == :failed,
+        has_failed: is_news and outcome != :succeeded,
+        unsent: unsent_backup,
       )
       and rules.sleeps_by_age(before, request.race, result)
   }
 
   claim if succeeds {
-    is_first_failing = attempt.index == before.first
-      and outcome == :failed
-      and max(before.now, now) < before.deadline
+    is_first_failing = is_counted and attempt.index == before.first and outcome != :succeeded
     rules.samples_first_attempt(
       old @pacer,
       @pacer,
@@ -287,12 +308,20 @@ pub fn Hedger.report(
   }
 
   claim if succeeds {
-    is_failing = is_news and outcome == :failed and max(before.now, now) < before.deadline
-    failed = if is_failing { some(attempt) } else { none }
+    failed = if is_counted and outcome == :failed { some(attempt) } else { none }
     sickness.chooses_earliest(old @health, before, request.race, result, failed)
       and sickness.keeps_standings(old @health, @health, before, request.race, result, failed)
       and sickness.notes_launch(@health, before, request.race, result, old @delay())
       and rules.keeps_launch_order(before, request.race, result, reported: attempt)
+  }
+
+  // No replica is blamed or cleared for what it was never sent.
+  claim if succeeds and is_unsent {
+    every name: Text {
+      was = sickness.standing(old @health, name)
+      stands = sickness.standing(@health, name)
+      stands.strikes == was.strikes and stands.changes == was.changes
+    }
   }
 
   @check_owns(request)

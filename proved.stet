@@ -1,7 +1,7 @@
 // Laws about any sequence of calls, on any number of requests. They count the launches that the
 // caller is told to make, so they don't rely on the hedger's own totals. Users can't import this.
 
-import ./core/race { Race }
+import ./core/race { Race, backup_number }
 import ./core/rules
 import ./core/sickness
 import ./hedge { Attempt, Delay, Ending, Hedger, Outcome, Request, Share, Steering, Step }
@@ -16,7 +16,9 @@ pub type Call =
   | report(Size, Attempt, Outcome, MonotonicTime)
   | abandon(Size)
 
-pub data Launches { first_attempts: Int = 0, backups: Int = 0 }
+// What a stretch of calls launched. `backups` leaves out those that were then unsent, and
+// `earlier_unsent` counts the unsent backups that were launched before the stretch.
+pub data Launches { first_attempts: Int = 0, backups: Int = 0, earlier_unsent: Int = 0 }
 
 // From the day that a hedger is made, backups never exceed the share of all attempts.
 pub fn whole_life(
@@ -45,20 +47,37 @@ pub fn any_stretch(
 
   claim result.backups * cost < (before.burst + 1) * cost + result.first_attempts * earning
   claim if result.first_attempts == 0 { result.backups <= before.burst }
-  claim result.backups * cost <= before.credit + result.first_attempts * earning
+  claim (result.backups - result.earlier_unsent) * cost
+    <= before.credit + result.first_attempts * earning
+  claim if before.paid == 0 { result.earlier_unsent == 0 }
 
-  // The figures for monitoring count just what the caller was told to launch.
-  claim hedger.backups() == (old hedger).backups() + result.backups
-  claim hedger.attempts() == (old hedger).attempts() + result.first_attempts + result.backups
+  // The figures for monitoring count just what the caller was told to launch, less unsent backups.
+  claim hedger.backups() == (old hedger).backups() + result.backups - result.earlier_unsent
+  claim hedger.attempts()
+    == (old hedger).attempts() + result.first_attempts + result.backups - result.earlier_unsent
 
+  start = hedger.budget.paid
   var launches = Launches {}
   for call in calls {
-    invariant launches.backups * cost + hedger.budget.credit
+    invariant hedger.budget.paid >= start
+      and hedger.budget.share == before.share
+      and hedger.budget.burst == before.burst
+    invariant hedger.backups()
+      == (old hedger).backups() + launches.backups - launches.earlier_unsent
+    invariant hedger.budget.first_attempts
+      == (old hedger).budget.first_attempts + launches.first_attempts
+    invariant (launches.backups - launches.earlier_unsent) * cost + hedger.budget.credit
       <= before.credit + launches.first_attempts * earning
 
+    // What the stretch has spent beyond its earnings is a fall from some peak, and none is over the
+    // cap.
+    invariant launches.backups * cost + hedger.budget.credit
+      <= hedger.budget.highest_since(start) + launches.first_attempts * earning
+
     is_first = is_unstarted(requests, call)
-    if make_call(edit hedger, edit requests, call)?.launch is none { continue }
-    if is_first { launches.first_attempts += 1 } else { launches.backups += 1 }
+    unsent = unsent_backup(requests, call)
+    step = make_call(edit hedger, edit requests, call) else continue
+    launches.count(step, is_first, unsent, start)
   }
 
   launches
@@ -73,23 +92,32 @@ pub fn mixed_up(
   require hedger.tag != stranger.tag
 
   // No launch gets around the budget of the hedger that opened its request.
-  claim hedger.backups() == (old hedger).backups() + result.backups
-  claim hedger.attempts() == (old hedger).attempts() + result.first_attempts + result.backups
+  claim hedger.backups() == (old hedger).backups() + result.backups - result.earlier_unsent
+  claim hedger.attempts()
+    == (old hedger).attempts() + result.first_attempts + result.backups - result.earlier_unsent
 
   // The stranger doesn't pay for those requests, earn from them or learn from them.
   claim identical(stranger, old stranger)
 
+  start = hedger.budget.paid
   var requests = List<Request<Int>>(), launches = Launches {}
   for (call, is_misdirected) in calls {
+    invariant identical(stranger, old stranger) and hedger.tag == old hedger.tag
+    invariant every request in requests { request.race.hedger == hedger.tag }
+    invariant hedger.backups()
+      == (old hedger).backups() + launches.backups - launches.earlier_unsent
+    invariant hedger.budget.first_attempts
+      == (old hedger).budget.first_attempts + launches.first_attempts
+
     is_first = is_unstarted(requests, call)
-    step = if is_misdirected and call is not :open(_, _) {
+    unsent = unsent_backup(requests, call)
+    answer = if is_misdirected and call is not :open(_, _) {
       make_call(edit stranger, edit requests, call)
     } else {
       make_call(edit hedger, edit requests, call)
     }
 
-    if step?.launch is none { continue }
-    if is_first { launches.first_attempts += 1 } else { launches.backups += 1 }
+    if answer is some(step) { launches.count(step, is_first, unsent, start) }
   }
 
   launches
@@ -382,6 +410,25 @@ pub fn whoever_is_sick(
 // Returns whether the call polls a request that has launched nothing. Any other launch is a backup.
 fn is_unstarted(requests: [Request<Int>], call: Call) -> Bool {
   call is :poll(which, _) and requests.get(which) is some(request) and request.race.launched == 0
+}
+
+// Returns the backup that the call reports as unsent, if it's running and there's still time.
+fn unsent_backup(requests: [Request<Int>], call: Call) -> Attempt? {
+  :report(which, attempt, :unsent, now) = call else return none
+  request = try requests.get(which)
+  is_counted =
+    request.race.running.has(attempt) and max(request.race.now, now) < request.race.deadline
+  if is_counted and attempt.index != request.race.first { attempt } else { none }
+}
+
+// `start` is how many backups the hedger had launched before the stretch.
+fn Launches.count(edit self, step: Step, is_first: Bool, unsent: Attempt?, start: Size) {
+  if unsent is some(attempt) {
+    if backup_number(attempt) > start { @backups -= 1 } else { @earlier_unsent += 1 }
+  }
+
+  if step.launch is none { return }
+  if is_first { @first_attempts += 1 } else { @backups += 1 }
 }
 
 // Returns the call's step, or none if it opened a request, picked no request or was refused.

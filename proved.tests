@@ -90,3 +90,17 @@ test "twin requests launch different alternatives at the same time" {
   expect step.launch?.index == 1 and twin_step.launch?.index == 0
   expect step.next == :call_at(at(1010ms))
 }
+
+test "a stretch leaves out its own unsent backups, and counts earlier ones apart" {
+  var hedger = Hedger<Int>(:fixed(10ms), share: 0.75, burst: 5)
+  var requests: List<Request<Int>> = [hedger.open([6, 7, 8, 9], at(1s))]
+  _ = hedger.poll(edit requests[0], at(0ms))
+  b = hedger.poll(edit requests[0], at(10ms)).launch else panic("nothing was launched")
+  calls: List<Call> = [:report(0, b, :unsent, at(11ms)), :report(0, b, :unsent, at(12ms))]
+  expect any_stretch(edit hedger, edit requests, calls)
+    == Launches { backups: 1, earlier_unsent: 1 }
+
+  var launches = Launches { backups: 1 }
+  launches.count(Step { next: :call_at(at(1s)) }, is_first: false, unsent: b, start: 0)
+  expect launches == Launches {}
+}

@@ -40,6 +40,14 @@ pub type Budget {
   // What's saved never pays for more than `burst` backups.
   claim @credit < (@burst + 1) * (whole - @share.units)
 
+  claim every i in 0..@peaks.size {
+    @peaks[i].backup <= @paid
+      and @credit < @peaks[i].credit < (@burst + 1) * (whole - @share.units)
+      and every j in 0..i {
+        @peaks[j].backup < @peaks[i].backup and @peaks[j].credit > @peaks[i].credit
+      }
+  }
+
   // Its memory depends on the burst, and not on how many requests there have been.
   claim @peaks.size <= 2 * (@burst + spare_peaks)
 
@@ -47,6 +55,21 @@ pub type Budget {
 pub fn Budget.new(share: Share, burst: u32) -> Budget { Budget { share, burst } }
 
 pub fn Budget.backups(self) -> Int { @paid - @refunded }
+
+// The highest that the credit is taken to have been since that many backups were paid for.
+pub spec fn Budget.highest_since(self, paid: Int) -> Int {
+  if @peaks.find_where(peak => peak.backup > paid) is some(at) {
+    @peaks[at].credit
+  } else {
+    @credit
+  }
+}
+
+// What a refund of that backup brings back, which is its cost less what the cap would have cut off.
+pub spec fn Budget.refund_for(self, backup: Int) -> Int {
+  cost = whole - @share.units
+  min(cost, (@burst + 1) * cost - 1 - @highest_since(backup))
+}
 
 // Returns how many backups could be launched right now.
 pub fn Budget.allowance(self) -> Int {
@@ -60,9 +83,12 @@ pub fn Budget.allowance(self) -> Int {
 
 pub fn Budget.count_first_attempt(edit self) {
   claim @first_attempts == old @first_attempts + 1 and @backups() == (old self).backups()
+  claim every paid: Int {
+    @highest_since(paid) == max((old self).highest_since(paid), @credit)
+  }
 
   @credit = min(@credit + @share.units, cap(@share, @burst))
-  while @peaks.last() is some(last) and last.credit <= @credit { _ = @peaks.pop() }
+  @peaks.truncate(@peaks.partition_point(peak => peak.credit > @credit))
   @first_attempts += 1
 }
 
@@ -70,6 +96,9 @@ pub fn Budget.count_first_attempt(edit self) {
 pub fn Budget.try_backup(edit self) -> Bool {
   claim result == ((old self).allowance() > 0)
   claim @backups() == (old self).backups() + Int(result) and @first_attempts == old @first_attempts
+  claim every paid: Int {
+    if paid <= old @paid { @highest_since(paid) >= (old self).highest_since(paid) }
+  }
 
   // The rule as the user chose it, without the credit.
   claim @backups() * whole <= @share.units * (@first_attempts + @backups())
@@ -94,7 +123,9 @@ pub fn Budget.try_backup(edit self) -> Bool {
 
 // Makes one peak of the oldest, as high as the highest. That can lower a refund, but never raise
 // one.
-fn merge_oldest(edit peaks: List<Peak>, kept: Int) {
+fn merge_oldest(edit peaks: List<Peak>, kept: Size) {
+  proved require 1 <= kept <= peaks.size
+
   merged = peaks.size - kept
   peaks[merged].credit = peaks[0].credit
   peaks.remove_range(0, merged)
@@ -102,6 +133,14 @@ fn merge_oldest(edit peaks: List<Peak>, kept: Int) {
 
 // Leaves the budget as it would be if the backup with that number had never been paid for.
 pub fn Budget.refund(edit self, backup: Size) {
+  spec returned = (old self).refund_for(backup)
+
+  claim @refunded == old @refunded + 1 and @credit == old @credit + returned and returned >= 0
+  claim every paid: Int {
+    @highest_since(paid)
+      >= (old self).highest_since(paid) + if paid >= backup { returned } else { 0 }
+  }
+
   later = @peaks.partition_point(peak => peak.backup <= backup)
   highest = @peaks.get(later)?.credit else @credit
   amount = min(backup_cost(@share), cap(@share, @burst) - highest)

@@ -23,6 +23,9 @@ pub type Attempt {
 
 Attempt is Equal
 
+// For the laws in proved.stet. It isn't a method, since users would see that.
+pub fn backup_number(attempt: Attempt) -> Size { attempt.backup }
+
 // How an attempt ended.
 // - `succeeded`: it got an answer.
 // - `failed`: it was sent, and got no answer that will do.
@@ -108,6 +111,7 @@ pub type Race {
       and attempt.request == @id
       and attempt.index < @alternatives
       and not @untried.has(attempt.index)
+      and (attempt.backup == 0) == (attempt.index == @first)
   }
   claim every i in 0..@running.size {
     every j in 0..i { @running[j].index != @running[i].index }

@@ -95,8 +95,14 @@ pub spec fn launches_untried(before: Race, after: Race, step: Step) -> Bool {
     }
 }
 
-// An attempt is due a delay after the last launch, or once one has failed. It's launched exactly
-// when it's due and allowed, and until then the caller is told to call when it falls due.
+// The credit that a call has to spend. `unsent` is the backup that it counts as unsent, if any.
+spec fn spendable(budget: Budget, unsent: Attempt?) -> Int {
+  budget.credit + if unsent is some(attempt) { budget.refund_for(attempt.backup) } else { 0 }
+}
+
+// An attempt is due a delay after the last launch, or once one has failed or was unsent. It's
+// launched exactly when it's due and allowed, and until then the caller is told to call when it
+// falls due.
 pub spec fn launches_when_due(
   before: Race,
   after: Race,
@@ -104,10 +110,11 @@ pub spec fn launches_when_due(
   step: Step,
   delay: Wait,
   has_failed: Bool,
+  unsent: Attempt?,
 ) -> Bool {
   :call_at(time) = step.next else return true
   due = if has_failed { after.now } else { before.due }
-  is_allowed = before.launched == 0 or budget.allowance() > 0
+  is_allowed = before.launched == 0 or spendable(budget, unsent) >= whole - budget.share.units
   (step.launch is not none)
       == (before.launched < before.alternatives and due <= after.now and is_allowed)
     and after.due == (if step.launch is none { due } else { after.now + delay })
@@ -131,22 +138,53 @@ pub spec fn sleeps_by_age(before: Race, after: Race, step: Step) -> Bool {
     }
 }
 
-// The budget counts exactly what's launched. A backup is paid for in full, and a first attempt
-// earns its share unless that would take the allowance past the burst.
-pub spec fn pays_for_launch(before: Budget, after: Budget, step: Step, is_first: Bool) -> Bool {
-  if step.launch is none { return identical(after, before) }
-  earned = before.credit + before.share.units
+// The budget counts exactly what's launched, and refunds only a backup that's unsent. A backup is
+// paid for in full, and a first attempt earns its share unless that would take the allowance past
+// the burst.
+pub spec fn pays_for_launch(
+  before: Budget,
+  after: Budget,
+  step: Step,
+  is_first: Bool,
+  unsent: Attempt?,
+) -> Bool {
+  if step.launch is none and unsent is none { return identical(after, before) }
+  credit = spendable(before, unsent)
+  cost = whole - before.share.units
   after.share == before.share
     and after.burst == before.burst
-    and if is_first {
+    and after.refunded == before.refunded + Int(unsent is not none)
+    and before.credit <= credit <= before.credit + cost
+    and if step.launch is none {
+      after.first_attempts == before.first_attempts
+        and after.paid == before.paid
+        and after.credit == credit
+    } else if is_first {
       after.first_attempts == before.first_attempts + 1
-        and after.backups() == before.backups()
-        and after.credit == min(earned, (before.burst + 1) * (whole - before.share.units) - 1)
+        and after.paid == before.paid
+        and after.credit == min(credit + before.share.units, (before.burst + 1) * cost - 1)
     } else {
       after.first_attempts == before.first_attempts
-        and after.backups() == before.backups() + 1
-        and after.credit == earned - whole
+        and after.paid == before.paid + 1
+        and after.credit == credit - cost
+        and step.launch?.backup == after.paid
     }
+}
+
+// The budget never forgets how high its credit has been. A refund makes it higher at every moment
+// since that backup's launch.
+pub spec fn remembers_peaks(before: Budget, after: Budget, unsent: Attempt?) -> Bool {
+  every paid: Int {
+    if paid <= before.paid {
+      rise = if unsent is some(attempt) and attempt.backup <= paid {
+        before.refund_for(attempt.backup)
+      } else {
+        0
+      }
+
+      after.highest_since(paid) >= before.highest_since(paid) + rise
+    }
+  }
 }
 
 // The Delay that the user chose.
@@ -178,8 +216,8 @@ pub spec fn is_right_delay(chosen: Delay, recent: [Wait], wait: Wait) -> Bool {
 }
 
 // The step that settles a request adds one sample, which is how long its first attempt ran, unless
-// that attempt failed before the deadline or was never launched. The oldest sample makes room in a
-// full window.
+// that attempt failed or was unsent before the deadline, or was never launched. The oldest sample
+// makes room in a full window.
 pub spec fn samples_first_attempt(
   before: Pacer,
   after: Pacer,
