@@ -155,9 +155,13 @@ pub type Event =
   | other(Call)
 
 // What a request's caller was told, and the attempts that it reported until the request settled.
+// `unsent` has those whose first report said so before the deadline, and `refunded` has each whose
+// report gave anything back to the budget.
 pub data History {
   launched: List<Attempt> = [],
   reported: List<Attempt> = [],
+  unsent: List<Attempt> = [],
+  refunded: List<Attempt> = [],
   canceled: List<Attempt> = [],
   endings: List<Ending> = [],
 }
@@ -210,6 +214,21 @@ pub fn one_request(
       result.launched.has(winner) and not result.canceled.has(winner)
     }
 
+  // An unsent attempt is never canceled, and never wins.
+  claim succeeds and every attempt in result.unsent {
+    not result.canceled.has(attempt) and result.endings.first() != some(Ending.won(attempt))
+  }
+
+  // Just the unsent backups are refunded, and none of them twice.
+  claim succeeds and every attempt: Attempt {
+    result.refunded.has(attempt)
+      == (result.unsent.has(attempt) and result.launched.first() != attempt)
+  }
+
+  claim succeeds and every i in 0..result.refunded.size {
+    every j in 0..i { result.refunded[i] != result.refunded[j] }
+  }
+
   var request = hedger.open(copy alternatives, deadline), history = History {}
   for event in events {
     invariant history.endings.size <= 1 and history.endings.first() == request.ending()
@@ -236,10 +255,38 @@ pub fn one_request(
         == (history.launched.has(attempt) and not history.reported.has(attempt))
     }
 
+    invariant request.race.deadline == deadline
+    invariant if history.launched.first() is some(first) { first.index == request.race.first }
+    invariant every attempt in history.unsent {
+      history.launched.has(attempt)
+        and history.reported.has(attempt)
+        and request.ending() != some(Ending.won(attempt))
+    }
+
+    invariant every attempt: Attempt {
+      history.refunded.has(attempt)
+        == (history.unsent.has(attempt) and attempt.index != request.race.first)
+    }
+
+    invariant every i in 0..history.refunded.size {
+      every j in 0..i { history.refunded[i] != history.refunded[j] }
+    }
+
     step = match event {
       :poll(now) => hedger.poll(edit request, now)
       :report(attempt, outcome, now) => {
+        is_counted = history.endings.is_empty()
+          and history.launched.has(attempt)
+          and not history.reported.has(attempt)
+          and max(request.race.now, now) < deadline
+        credit = hedger.budget.credit
+        refunds = hedger.budget.refunded
         answer = hedger.report(edit request, attempt, outcome, now) catch _ { continue }
+        if is_counted and outcome == :unsent { history.unsent.push(attempt) }
+        if hedger.budget.credit > credit or hedger.budget.refunded > refunds {
+          history.refunded.push(attempt)
+        }
+
         if history.endings.is_empty() { history.reported.push(attempt) }
         answer
       }
@@ -256,6 +303,24 @@ pub fn one_request(
   }
 
   history
+}
+
+// Polls a request that's under way, and reports any backup that it launches as unsent at once.
+// Returns how many backups that leaves, which is 1 if there's a replacement.
+pub fn dropped_at_once(
+  edit hedger: Hedger<Int>,
+  edit request: Request<Int>,
+  now: MonotonicTime,
+) -> Int {
+  require request.race.hedger == hedger.tag and request.race.launched > 0
+  spec cost = whole - old hedger.budget.share.units
+
+  // The unsent backup has cost nothing at all.
+  claim succeeds and hedger.budget.credit == old hedger.budget.credit - result * cost
+  claim succeeds and hedger.backups() == (old hedger).backups() + result
+
+  backup = hedger.poll(edit request, now).launch else return 0
+  Int(hedger.report(edit request, backup, :unsent, now).launch is not none)
 }
 
 // Runs a request that nothing answers, for a caller that only calls when it's told to. Returns how

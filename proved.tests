@@ -25,6 +25,29 @@ test "a history has each launch, report, cancellation and ending" {
     == History { launched: [a, b, c], reported: [a, b], canceled: [c], endings: [:won(b)] }
 }
 
+test "a history has the unsent attempts, and a refund for each that was a backup" {
+  polls: List<Event> = [:poll(at(0ms)), :poll(at(10ms)), :poll(at(20ms))]
+  [a, b, c] = history_of(polls).launched else panic("three attempts are launched")
+  replies: List<Event> = [
+    :report(a, :unsent, at(21ms)),
+    :report(b, :unsent, at(22ms)),
+    :report(b, :unsent, at(23ms)),
+    :report(c, :unsent, at(1s)),
+  ]
+
+  history = history_of(polls + replies)
+  expect history.unsent == [a, b] and history.refunded == [b]
+}
+
+test "a backup that's dropped at once is replaced, if there's an alternative left" {
+  var hedger = Hedger<Int>(:fixed(10ms), share: 0.75, burst: 5)
+  var request = hedger.open([6, 7, 8, 9], at(1s))
+  _ = hedger.poll(edit request, at(0ms))
+  expect dropped_at_once(edit hedger, edit request, at(10ms)) == 1
+  expect dropped_at_once(edit hedger, edit request, at(20ms)) == 0
+  expect request.race.launched == 4 and hedger.allowance() == 2
+}
+
 test "a whole life counts the launches of every request" {
   calls: List<Call> = [
     :open([7, 8, 9], at(1s)),
