@@ -122,7 +122,7 @@ pub fn Hedger.new(
   take steering: Steering<T>? = none,
 ) -> Hedger<T> uses Random.bytes {
   claim result.budget.share == share and result.budget.burst == burst and result.budget.credit == 0
-  claim result.attempts() == 0 and result.backups() == 0
+  claim result.attempts() == 0 and result.backups() == 0 and result.budget.paid == 0
   claim rules.setting(result.pacer) == delay and rules.samples(result.pacer).is_empty()
   claim result.health.records.is_empty()
   claim if old steering is some(chosen) {

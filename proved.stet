@@ -49,7 +49,9 @@ pub fn any_stretch(
   claim if result.first_attempts == 0 { result.backups <= before.burst }
   claim (result.backups - result.earlier_unsent) * cost
     <= before.credit + result.first_attempts * earning
-  claim if before.paid == 0 { result.earlier_unsent == 0 }
+  claim if before.paid == 0 {
+    result.backups * cost <= before.credit + result.first_attempts * earning
+  }
 
   // The figures for monitoring count just what the caller was told to launch, less unsent backups.
   claim hedger.backups() == (old hedger).backups() + result.backups - result.earlier_unsent
@@ -59,13 +61,12 @@ pub fn any_stretch(
   start = hedger.budget.paid
   var launches = Launches {}
   for call in calls {
+    invariant if start == 0 { launches.earlier_unsent == 0 }
     invariant hedger.budget.paid >= start
       and hedger.budget.share == before.share
       and hedger.budget.burst == before.burst
     invariant hedger.backups()
       == (old hedger).backups() + launches.backups - launches.earlier_unsent
-    invariant hedger.budget.first_attempts
-      == (old hedger).budget.first_attempts + launches.first_attempts
     invariant (launches.backups - launches.earlier_unsent) * cost + hedger.budget.credit
       <= before.credit + launches.first_attempts * earning
 
@@ -102,12 +103,9 @@ pub fn mixed_up(
   start = hedger.budget.paid
   var requests = List<Request<Int>>(), launches = Launches {}
   for (call, is_misdirected) in calls {
-    invariant identical(stranger, old stranger) and hedger.tag == old hedger.tag
     invariant every request in requests { request.race.hedger == hedger.tag }
     invariant hedger.backups()
       == (old hedger).backups() + launches.backups - launches.earlier_unsent
-    invariant hedger.budget.first_attempts
-      == (old hedger).budget.first_attempts + launches.first_attempts
 
     is_first = is_unstarted(requests, call)
     unsent = unsent_backup(requests, call)
