@@ -26,9 +26,7 @@
 - A request that's past its deadline at its first call launches nothing and earns no allowance. Otherwise, one with no alternatives ends as `exhausted`.
 - A failure or an unsent attempt makes the next backup due at once, even if other attempts are still running.
 - Only an attempt's first report counts, so one that has failed can't go on to win.
-- Unsent counts only as an attempt's first report, before the deadline, on a request that hasn't settled. It uses up its alternative, and changes no name's strikes or rest, so an unsent trial still uses up that rest's trial.
-- An unsent backup leaves the allowance at just what it would be if that backup had never been launched, before the same call decides on a replacement. So whatever the cap would have cut off meanwhile doesn't come back.
-- An unsent first attempt is still its request's first. It stays in the figures, keeps what it earned and gives no latency.
+- An unsent attempt prints as a failure does in an ending, such as "every alternative failed".
 - An attempt that reports at or after the deadline has ended, so it isn't canceled. Whatever it reports, it counts as having timed out.
 - An adaptive delay is read when an attempt is launched. A later change to it doesn't move a backup that's already scheduled.
 - A step's results are taken in launch order. So if a request has one name twice, the first attempt's strike can make it sick before the second's win is looked at, and that win then doesn't count.
