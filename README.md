@@ -124,21 +124,46 @@ A trial is a real request, which can still fail as `:over_budget` if there's no 
 The hedger keeps one record for each name that has ever had a strike, so name the replica and not the request. A launch takes time in proportion to the resting alternatives that it passes over, and a report to those that its request has passed over and not yet tried. Launching all of a request's 10,000 alternatives took 1.4 s when every one was resting.
 
 ## What's proved
-- A request settles at most once, and after that no call changes it, launches anything or cancels anything.
+**How a request ends**
+- A request settles at most once. After that, no call changes it, launches anything or cancels anything.
 - An attempt wins exactly when it's still running and you report its success before the deadline.
-- No two requests of a hedger have the same id, and each attempt carries its request's. A request refuses an attempt that has a different id or a different hedger's tag. A hedger refuses a request that has a different hedger's tag, so each launch is charged to the hedger that opened its request. A refusal changes nothing, and an attempt that's reported to its own request and hedger is never refused.
 - The step that settles a request cancels each attempt that's still running, once. Nothing else is ever canceled, so the winner never is.
-- A poll or a report at or after the deadline ends an open request as timed out, and you're never told to call later than that. Unless you abandon it, a request fails only when nothing is running and nothing more can be launched, and it never waits with nothing running. It's exhausted only once every alternative has been launched and has ended. If it has alternatives, nothing answers and you call just when you're told to, it times out at its deadline after a finite number of calls.
-- No call changes a request's alternatives. Each is launched at most once, and without steering they're launched in order. While a request goes on, a backup is launched exactly when there's allowance and either the delay has passed since the last launch or an attempt has failed or been unsent since. That delay is what `delay()` returned at the launch. If the budget refuses it, you're told to call again when the request is twice as old, at least 1 ms later and no later than the deadline.
-- Over any calls on any requests, backups never exceed the share of attempts launched, leaving the unsent backups out of both. Those that a stretch of calls launches, less any that are unsent by its end, exceed what that stretch earned by less than `burst + 1`, and with no first attempts there are at most `burst`. `attempts()` and `backups()` count exactly what you were told to launch, less the unsent backups.
-- A backup is refunded at most once, and exactly when it counts as unsent. A refund is never more than the backup cost, and is all of it if the report comes straight after the poll that launched it. An attempt that counts as unsent never wins, is never canceled and never earns a strike.
-- The budget keeps at most 2 × (`burst` + 4,096) pairs of numbers to work out refunds.
-- A fixed delay is always the one that you chose. An adaptive one is `max_delay` until it has enough samples, and then their exact nearest-rank percentile, or `max_delay` if that's shorter.
-- The step that settles a request adds its first attempt's latency to the window, unless that attempt failed or was unsent before the deadline, or was never launched, or the request was abandoned. No other call adds a sample, and only the oldest is ever dropped.
-- If a reply and the timer are both waiting at the deadline, the order that you handle them in changes neither the ending, the budget, the latencies nor any name's strikes or rest.
-- Every name starts well with no strikes. Each call changes each name's strikes, sickness and rest exactly as the rules under Steering say, and each launch takes the alternative that they say. `sick()` lists just the sick names, sorted, each with its rest's end.
-- Over any calls on any requests, while a name stays sick, its launches ahead of an untried well alternative are at least a whole rest apart, and none comes before the end of its current rest.
-- Whichever names are sick, a call on a given request, with the same budget and delay, gives the same ending or time to call, launches something or nothing alike, and costs the same.
+- A poll or a report at or after the deadline ends an open request as timed out. You're never told to call later than the deadline, or to wait with nothing running.
+- Unless you abandon it, a request fails only when nothing is running and nothing more can be launched. It's exhausted only once every alternative has been launched and has ended.
+- A request that has alternatives and gets no answer times out at its deadline, if you call just when you're told to. It can't keep you calling forever.
+- If a reply and your timer are both waiting at the deadline, you can handle them in either order. The ending, the budget, the latencies, the strikes and the rests come out the same.
+
+**What's launched, and when**
+- No call changes a request's alternatives. Each is launched at most once, and without steering they're launched in order.
+- The next backup is due once the delay has passed since the last launch, or as soon as an attempt fails or is unsent. That delay is what `delay()` returned at the launch.
+- While a request goes on, a call launches a backup exactly when one is due, an alternative is left and there's allowance.
+- If there's no allowance, you're told to call again when the request is twice as old. That wait is at least 1 ms, but stops at the deadline.
+
+**The budget**
+- Across all requests, backups never exceed your share of the attempts launched. Here and in the next two rules, an unsent backup counts as neither a backup nor an attempt, but an unsent first attempt still counts.
+- In any period, there are at most `burst` backups plus what the period's first attempts earn, rounded up.
+- `attempts()` and `backups()` count exactly what you were told to launch.
+
+**Unsent attempts**
+- An attempt that counts as unsent never wins, is never canceled and never earns a strike.
+- Allowance comes back only for a backup that counts as unsent. It comes back at most once, and is never more than the backup cost.
+- All of it comes back if a poll launches the backup, and your very next call to the hedger reports it as unsent before the deadline. After other calls, some or none may come back, and the amount is only tested.
+- The memory that's kept for refunds has a limit that depends on `burst`, and not on the number of requests.
+
+**The delay**
+- A fixed delay is always the one that you chose. An adaptive one is `max_delay` until it has enough latencies. Then it's their exact percentile (by nearest rank), or `max_delay` if that's shorter.
+- A request adds its first attempt's latency to the window when it settles. It adds none if you abandoned it, if it launched nothing, or if that attempt failed or was unsent before the deadline. Nothing else adds a latency, and only the oldest is ever dropped.
+
+**Steering**
+- Every name starts well, with no strikes. Strikes, sickness, rests and the choice of alternative follow the rules under Steering exactly.
+- While a name stays sick, it's launched ahead of an untried well alternative only once its rest is over. Those launches are at least a whole rest apart, however many requests are under way.
+- Sickness affects only which alternative a call launches. It doesn't affect whether the call launches one, what that costs, when you're told to call again or whether and how the call ends the request.
+- `sick()` lists just the sick names, sorted, each with its rest's end.
+
+**Mix-ups and panics**
+- No two requests of a hedger have the same id, and each attempt carries its request's id.
+- A request refuses another request's attempt, and a hedger refuses another hedger's request. So each launch is charged to the hedger that opened its request.
+- A refusal changes nothing, and an attempt that's reported to its own request and hedger is never refused.
 - No index or arithmetic in the package can panic, apart from counts that would take 2^56 calls to overflow.
 
 The rules for one call are in hedge.stet, core/rules.stet and core/sickness.stet, and those for any sequence of calls are in proved.stet.
@@ -146,15 +171,16 @@ The rules for one call are in hedge.stet, core/rules.stet and core/sickness.stet
 ### Where the proofs stop
 - They're about what you're told to do. Launching, canceling and calling on time are up to you.
 - The time is the latest one that you've given for that request. Rests are started and judged by those times, so give all of a hedger's requests the same clock.
-- The percentile is exact for the samples, which needn't match your service's true latencies (see The delay).
+- They assume that two hedgers have different tags. A tag is the random number that a hedger draws when it's made. It has 63 bits, so two match about once in 9 × 10^18.
+- The percentile is exact for the latencies in the window, which needn't match your service's true latencies (see The delay).
 - They're checked for alternatives of type Int, and the code that decides sees only positions and names. They don't cover a panic in your `name_of`.
 
 ## What's only tested
-- That two hedgers have different tags. A tag is 63 random bits, so two match about once in 9 × 10^18.
-- That a later refund is just what the budget would have had without that backup. It's compared with a replay that leaves the backup out.
+- That two hedgers draw different tags.
+- That a refund after other calls leaves the budget as if the backup had never been launched. It's compared with a replay that leaves the backup out.
 - The defaults of `window` and `min_samples`, the figure that `allowance()` returns, and the words that endings and failures print.
 - That your code can't copy a hedger or a request, edit a request's alternatives or forge an attempt. The compiler refuses those, and test/user.sh checks that it still does.
 - That a name has one record however many requests use it, and none until its first strike.
 - The examples above, and the demo, whose tests have several tasks share a hedger, and compare its counts with what the replicas receive.
 
-The whole hedger is also compared with a slow model over random calls, with steering and without, and with unsent attempts. A setting that's out of range is refused by its type, when your program is built or else at run time.
+The whole hedger is also compared with a slow model over random calls, with steering and without, and with unsent attempts. A setting that's out of range is refused by its type: when your program is built, or else by a panic where you make the value.
