@@ -27,3 +27,28 @@ Each of these was seen. All but the last two are already named in README.md or N
 - **Short deadlines lower the delay and hide stalls.** Twenty timeouts at 1 ms took an adaptive delay from 100 ms to 1 ms. While the delay was longer than the deadline, 20 stalls in a row earned no strike.
 - **Adding `:unsent` can stop an older program from building.** The pattern `Attempt { hedger, request, index }` now needs `..`, because of a field that users can't read. The ticket says that programs that never report it "behave as before".
 - **A share is awkward to read from a setting.** `Share.read(text)` and `Share.from_float` don't compile, and `Share.of` takes neither a float nor the caller's own Decimal. `Share.units(millionths)` and decoding from JSON work, but README.md mentions neither.
+
+## 2027-01-06, at aef9f29
+One bug was found, in the demo code that users are told to copy. None was found in the hedger itself.
+
+### What was tried
+This review looked where the one above didn't, from programs and tests that aren't committed.
+- The demo's `hedged_read` on the real clock, with its counts compared with what the replicas received. It had callers who were canceled or ran out of time at several points, a busy core, replicas that were slow or panicked, no replicas, no timeout, a delay of 0, and 20,000 reads at once.
+- Steering and an adaptive delay together, through an outage and a simulated day after it. Also a flaky replica, a pause in the caller, a million sick names, and names that are empty or hold NUL or accents.
+- More ways to forge an attempt, copy a request or change its alternatives: JSON, `Frozen`, `take` and `..`. The compiler refused them all.
+- A user's `stet release`, and two hedgers in a user's generated and simulated tests. Those passed. A JavaScript library that imports the package builds, but wasn't run.
+
+### Bugs
+1. **In the demo, a read that's canceled just after it starts earns allowance without being sent.** So under overload the replicas can get far more than the chosen share of backups. It's the harm that 23a8104 describes, and still happens if the cancel comes a moment later.
+   - Input: in demo/main.tests, with `Hedger<Text>(:fixed(20ms), share: 0.1, burst: 10)`, call `tasks.race(() => hedged_read(["quick"], "k", 1s) catch ReadFailed(_) { "" }, () => {})` 90 times. Then call `hedged_read(List.filled(20, "stuck"), "k", 1s)`.
+   - Right answer: the replicas get one call, and no backup. The demo says that "an attempt that isn't sent mustn't earn allowance", and has a test that "the budget counts just what the replicas receive". The ticket does let a first attempt that's reported as `:unsent` keep what it earned, but the demo reports none.
+   - What happened: after the 90 reads the replicas had received nothing, and `attempts()` was 90. In the end they received 11 calls, of which 10 were backups.
+   - Plain overload does it too, in a built program. 100 tasks each had a limit of 10 ms, and computed for 1 ms before reading. The replicas received 9 calls, `attempts()` was 100 and `allowance()` was 10. After one stalled read of 20 replicas, 10 of the 20 calls received were backups.
+
+### For the owner to decide
+Each of these was seen. The first three follow from the rules under Steering, but README.md doesn't warn of them.
+- **A replica that has recovered can stay sick for good.** East answers in 30 ms and west in 10 ms. The delay is adaptive at the 95th percentile, with share 0.05, a strike limit of 5 and a rest of 10 s. At ten requests a second, east wins them all until it's down for two minutes, and the delay falls to west's 10 ms. Once it's back at 30 ms, it loses every trial to the backup: 8,640 in a day, with `sick()` still listing it. No request failed, but an owner who put east first for its price pays west. README.md says that the hedger "comes back by itself".
+- **One pause in the caller can make a healthy replica sick.** With a strike limit of 5, 105 requests ask east, and all its successes are reported at 60 ms. The first five had deadlines of 50 ms, so east falls sick. The other 100 win, but don't count, and it rests for the whole 10 s.
+- **A replica that fails four times in five may never be steered around.** Each win clears its strikes, so with every fifth attempt succeeding, a limit of 5 is never reached. At share 0.05, 22,422 of 30,000 requests ended `:over_budget`, with a healthy replica next in the list.
+- **The demo gives up on an attempt after 5 s, whatever `timeout` is.** With replicas that take 6 s and a timeout of 30 s, the read ended at 10 s as "every alternative failed". README.md tells users not to end stalls by a shorter timeout of their own.
+- **On a busy core, the demo can pay for a backup that it never sends.** A reply was due at 5 ms, and another task held the core from 1 to 51 ms. One call was sent, but `attempts()` was 2 and `backups()` was 1.
