@@ -1,7 +1,7 @@
 // Helpers that play requests as a user would, and put their steps into words. Times are in
 // milliseconds.
 
-import hedge { Attempt, Delay, Hedger, Outcome, Request, Share, Steering, Step, StrikeLimit }
+import hedge { Attempt, Delay, Hedger, Outcome, Request, Rest, Share, Steering, Step, StrikeLimit }
 
 pub fn at(ms: Int) -> MonotonicTime { MonotonicTime.distant_past() + 1h + ms * 1ms }
 
@@ -11,10 +11,11 @@ pub fn steered(
   share: Share = 0,
   strike_limit: StrikeLimit = 1,
   delay: Delay = :fixed(20ms),
+  rest: Rest = 1s,
 ) -> Hedger<Text> {
   Hedger<Text>(delay, share, burst: 10, steering: Steering {
     strike_limit,
-    rest: 1s,
+    rest,
     name_of: own_name,
   })
 }
@@ -73,6 +74,35 @@ pub fn quick(
   var run = start(edit hedger, ms, names: names)
   run.report(edit hedger, run.attempts[0].index, outcome, ms + 1)
   run
+}
+
+// How a replica answers, and how long it takes to.
+pub data Answer { outcome: Outcome, after: Duration }
+
+// Plays a request for east and west to its end, and returns that in words. A reply that's due with
+// the timer is reported first.
+pub fn play(edit hedger: Hedger<Text>, ms: Int, east: Answer, west: Answer) -> Text {
+  var run = Run { request: hedger.open(["east", "west"], at(ms + 1000)) }
+  var now = at(ms), replies = List<(MonotonicTime, Attempt, Outcome)>()
+  var step = hedger.poll(edit run.request, now)
+  while step.next is :call_at(wake) {
+    if step.launch is some(attempt) {
+      answer = if attempt.index == 0 { east } else { west }
+      replies.push((now + answer.after, attempt, answer.outcome))
+    }
+
+    if replies.find_min_by(reply => reply.0) is some(next) and replies[next].0 <= wake {
+      (time, attempt, outcome) = replies.remove(next)
+      now = time
+      step = hedger.report(edit run.request, attempt, outcome, now)
+    } else {
+      now = wake
+      step = hedger.poll(edit run.request, now)
+    }
+  }
+
+  run.follow(Step { next: step.next })
+  run.told
 }
 
 pub fn listed(hedger: Hedger<Text>) -> Text {
