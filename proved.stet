@@ -1,6 +1,7 @@
 // Laws about any sequence of calls, on any number of requests. They count the launches that the
 // caller is told to make, so they don't rely on the hedger's own totals. Users can't import this.
 
+import ./core/health { Health }
 import ./core/race { Race, backup_number }
 import ./core/rules
 import ./core/sickness
@@ -386,6 +387,72 @@ pub fn reply_and_timer(
 
   _ = twin_hedger.poll(edit twin_request, now)
   _ = twin_hedger.report(edit twin_request, attempt, outcome, now)
+}
+
+// All that a hedger ever tells its Health. A Size is the era that the attempt was launched in.
+pub type News = launch(Text, MonotonicTime) | strike(Text, Size, MonotonicTime) | win(Text, Size)
+
+// Starts with a name that's new or has just recovered, and takes in news of any names until that
+// one falls sick. Returns its counted results, as 1 for a strike and -1 for a win.
+pub fn until_sick(edit health: Health, name: Str, news: [News]) -> List<Int> {
+  require health.record(name).condition == :well(0)
+  spec policy = old health.policy
+
+  // It's sick exactly if its strikes outnumber its wins by the limit in some latest stretch, and no
+  // earlier stretch got that far. So neither a few wins nor a good past can hide a bad replica.
+  claim if policy is some(chosen) {
+    (sickness.standing(health, name).rest_end is not none)
+      == any from in 0..result.size { result[from..].sum() >= chosen.strike_limit }
+  }
+
+  claim if policy is some(chosen) {
+    every to in 0..result.size {
+      every from in 0..to { result[from..to].sum() < chosen.strike_limit }
+    }
+  }
+
+  era = health.record(name).era
+  var results = List<Int>()
+  spec var worst = 0  // Where the stretch that its strikes come from begins.
+  for item in news {
+    invariant health.policy == policy
+    invariant sickness.standing(health, name).changes == era
+      and sickness.standing(health, name).rest_end is none
+    invariant if policy is some(chosen) {
+      strikes = sickness.standing(health, name).strikes
+      strikes < chosen.strike_limit
+        and 0 <= worst <= results.size
+        and results[worst..].sum() == strikes
+        and (every from in 0..results.size { results[from..].sum() <= strikes })
+        and every to in 0..results.size {
+          every from in 0..to { results[from..to].sum() < chosen.strike_limit }
+        }
+    }
+
+    match item {
+      :launch(whose, now) => { _ = health.launch(whose, now) }
+      :strike(whose, launched_in, now) => {
+        health.strike(whose, launched_in, now)
+        if whose == name and launched_in == era { results.push(1) }
+      }
+      :win(whose, launched_in) => {
+        health.win(whose, launched_in)
+        if whose == name and launched_in == era { results.push(-1) }
+      }
+    }
+
+    :well(strikes) = health.record(name).condition else {
+      prove if policy is some(chosen) {
+        worst < results.size and results[worst..].sum() >= chosen.strike_limit
+      }
+
+      return results
+    }
+
+    spec worst = if strikes == 0 { results.size } else { worst }
+  }
+
+  results
 }
 
 // Makes calls on any requests for as long as a name stays sick. Returns the times at which it was

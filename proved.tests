@@ -1,6 +1,7 @@
 // The laws would also hold if their functions skipped calls, so these check that they make them.
 
 import clock { FakeRandom }
+import ./core/health { Policy }
 
 fn at(elapsed: Duration) -> MonotonicTime { MonotonicTime.distant_past() + elapsed }
 
@@ -98,6 +99,22 @@ test "while a name is sick, just its trials ahead of a well one are listed" {
 
   expect while_sick(edit hedger, edit requests, "7", calls) == [at(2s), at(3500ms)]
   expect hedger.attempts() == 8
+}
+
+test "just a name's own counted results are listed, up to the one that makes it sick" {
+  var health = Health(Policy { strike_limit: 2, rest: 1s })
+  news: List<News> = [
+    :launch("a", at(0s)),
+    :win("a", 0),
+    :strike("a", 0, at(1s)),
+    :win("b", 0),
+    :win("a", 1),
+    :strike("a", 0, at(2s)),
+    :strike("a", 0, at(3s)),
+  ]
+
+  expect until_sick(edit health, "a", news) == [-1, 1, 1]
+  expect health.is_resting("a", at(2s))
 }
 
 test "twin requests launch different alternatives at the same time" {

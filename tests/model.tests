@@ -38,7 +38,7 @@ data ModelRequest {
 type Kind = first | backup | unsent_backup
 
 // What has happened to a name. A trial and falling sick have their times.
-type Happening = struck | cleared | fell_sick(Int) | tried(Int) | recovered
+type Happening = struck | won | fell_sick(Int) | tried(Int) | recovered
 
 data Model {
   settings: Settings,
@@ -107,12 +107,22 @@ fn Model.count_result(edit self, request: ModelRequest, launch: Launch, has_won:
 
   is_sick = @rest_end(name) is not none
   if has_won {
-    @log.push((name, if is_sick { Happening.recovered } else { Happening.cleared }))
+    @log.push((name, if is_sick { Happening.recovered } else { Happening.won }))
   } else if not is_sick {
     @log.push((name, Happening.struck))
-    if @happenings(name).last_items(sickness.limit).count(it => it == :struck) == sickness.limit {
+    if has_bad_stretch(@happenings(name), sickness.limit) {
       @log.push((name, Happening.fell_sick(request.now)))
     }
+  }
+}
+
+// Whether, in some latest stretch since a name was last sick, its strikes outnumber its wins by the
+// limit.
+fn has_bad_stretch(happenings: [Happening], limit: Int) -> Bool {
+  since = happenings.find_last_where(it => it == :recovered) else 0
+  any from in since..happenings.size {
+    happenings[from..].count(it => it == :struck) - happenings[from..].count(it => it == :won)
+      >= limit
   }
 }
 
