@@ -113,11 +113,13 @@ fn main() {
 
 `strike_limit` is at least 1, and `rest` is longer than zero. `name_of` is a named function, which `open` calls once for each alternative, so a panic in it is a panic in `open`. Equal names share one record across the hedger's requests.
 
-- **Strikes.** An attempt earns its name a strike if it reports failure before the deadline. It also earns one if it's still running when another attempt wins or the request times out, and has run for at least the delay that was read at its launch. Running time stops at the deadline, and an attempt that reports at or after it counts as still running then. A win clears its name's strikes. Nothing else counts, and one step's results are taken in launch order.
-- **Sickness.** At the limit a name is sick, and rests from the time of that call. More strikes change nothing, and only a win makes it well. An attempt counts neither way if its name has fallen sick or recovered since its launch, though it can still win its request.
+- **Strikes.** An attempt earns its name a strike if it reports failure before the deadline. It also earns one if it's still running when another attempt wins or the request times out, and has run for at least the delay that was read at its launch. Running time stops at the deadline, and an attempt that reports at or after it counts as still running then. A win takes one strike from a well name, down to zero, so wins aren't saved up. Nothing else counts, and one step's results are taken in launch order.
+- **Sickness.** At the limit a name is sick, and rests from the time of that call. More strikes change nothing, and only a win makes it well, with no strikes. An attempt counts neither way if its name has fallen sick or recovered since its launch, though it can still win its request.
 - **Choosing.** Each launch takes the earliest untried alternative that isn't resting. If they all are, it takes the earliest of them, and that rest is unchanged. An attempt's `index` is still its position in your list, so it needn't be 0 for the first.
 - **Trials.** Launching a sick name whose rest is over is a trial. It starts a new rest at once, so other requests keep away. That rest stands even if the trial is unsent.
 - **Budget and delay.** Passing over an alternative costs nothing. Whichever attempt is launched first earns allowance and supplies the latency, and every later one is a backup.
+
+A name falls sick once its strikes outnumber its wins by the limit, in any stretch of its results since it was last sick. So **a replica that wins at least as often as it's struck may stay well,** even if it fails every other request.
 
 A trial is a real request, which can still fail as `:over_budget` if there's no allowance to replace it. A name only gets a trial when a launch reaches it, so one that's late in every list can stay listed long after its rest's end. A stall earns no strike if you abandon its request, or if its deadline is shorter than the delay.
 
@@ -156,6 +158,7 @@ The hedger keeps one record for each name that has ever had a strike, so name th
 
 **Steering**
 - Every name starts well, with no strikes. Strikes, sickness, rests and the choice of alternative follow the rules under Steering exactly.
+- A well name falls sick exactly when, in some stretch of its counted results since it was last sick, its strikes outnumber its wins by your limit.
 - While a name stays sick, it's launched ahead of an untried well alternative only once its rest is over. Those launches are at least a whole rest apart, however many requests are under way.
 - Sickness affects only which alternative a call launches. It doesn't affect whether the call launches one, what that costs, when you're told to call again or whether and how the call ends the request.
 - `sick()` lists just the sick names, sorted, each with its rest's end.

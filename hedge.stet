@@ -35,9 +35,10 @@ pub type StrikeLimit = health.StrikeLimit
 pub type Rest = health.Rest
 pub type Sick = health.Sick
 
-// Settings for steering requests around alternatives that keep failing or stalling. A name that
-// earns `strike_limit` strikes with no win between them is sick, and is passed over for `rest`
-// before each trial. Alternatives that `name_of` gives equal names share one record.
+// Settings for steering requests around alternatives that keep failing or stalling. A name is sick
+// once its strikes outnumber its wins by `strike_limit` in any stretch of its results, and is
+// passed over for `rest` before each trial. Alternatives that `name_of` gives equal names share one
+// record.
 pub data Steering<T: Owned> { strike_limit: StrikeLimit, rest: Rest, name_of: fn(T) -> Text }
 
 // Holds the budget, the latencies and the names' health, which its requests share. T is the type of

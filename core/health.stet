@@ -77,8 +77,12 @@ pub fn Health.win(edit self, name: Str, era: Size) {
 
   edit record = @records.get(name) else return
   if era != record.era { return }
-  if record.condition is :sick(_) { record.era += 1 }
-  record.condition = :well(0)
+  if edit record.condition is :well(strikes) {
+    strikes = max(strikes - 1, 0)
+  } else {
+    record.condition = :well(0)
+    record.era += 1
+  }
 }
 
 // Returns the sick names, sorted.

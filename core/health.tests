@@ -22,7 +22,7 @@ test "a name falls sick at the limit, and rests from then until exactly the rest
   expect not health.is_resting("b", at(3))
 }
 
-test "a win clears a name's strikes, and attempts that are under way still count" {
+test "a win takes a strike from a name, and attempts that are under way still count" {
   var health = health_with(2)
   era = health.launch("a", at(0))
   health.fail_at("a", 1)

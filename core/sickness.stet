@@ -39,10 +39,15 @@ pub spec fn after_strike(
   }
 }
 
-// A win leaves a name well with no strikes, unless it has changed since the attempt's launch.
+// A win takes one strike from a well name that has any, and leaves a sick one well with none,
+// unless the name has changed since the attempt's launch.
 pub spec fn after_win(name: Standing, changes_at_launch: Int) -> Standing {
   if name.changes != changes_at_launch { return name }
-  Standing { strikes: 0, rest_end: none, changes: name.changes + Int(name.rest_end is not none) }
+  if name.rest_end is none {
+    return Standing { ..name, strikes: max(name.strikes - 1, 0) }
+  }
+
+  Standing { strikes: 0, rest_end: none, changes: name.changes + 1 }
 }
 
 // Launching a sick name whose rest is over starts a new one.

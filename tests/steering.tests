@@ -38,7 +38,7 @@ test "case 2: one request tries a name whose rest is over, and only its win make
   expect start(edit hedger, 1016).attempts[0].index == if ending == "win" { a } else { b }
 }
 
-test "case 3: a repeated report earns no strike, and a win clears them" {
+test "case 3: a repeated report earns no strike, and a win takes one away" {
   var hedger = steered(share: 0.5, strike_limit: 2), run = quick(edit hedger, 0, :failed)
   expect run.told == "launch B, call at 21"
   run.report(edit hedger, a, :failed, 2)
