@@ -6,7 +6,13 @@ type ScriptedReplicas {}
 
 ScriptedReplicas is Replicas {
   fn read(self, host: Str, key: Str) -> Replicas.read {
-    latency = if host == "stuck" { 4s } else if host == "slow" { 100ms } else { 2ms }
+    latency = match host {
+      "stuck" => 4s
+      "slow" => 100ms
+      "brisk" => 5ms
+      else => 2ms
+    }
+
     if tasks.sleep(latency) is :woke and host != "broken" {
       :value("{key} from {host}")
     } else {
@@ -80,6 +86,39 @@ test "reads that are out of time before they start earn no backups"
 
   expect hedged_read(["slow", "quick"], "k", 1s) == "k from slow"
   expect Replicas.read.calls.size == 1
+}
+
+// The attempts, the backups and the calls that the replicas have received.
+fn figures() -> (Int, Int, Int) {
+  (Hedging.attempts(), Hedging.backups(), Replicas.read.calls.size)
+}
+
+test "reads that are canceled just after they start earn nothing unless they're sent"
+    with Hedging = Hedger<Text>(:fixed(20ms), share: 0.1, burst: 10) {
+  sim.set_max_delay(0ms)
+  for _ in 0..90 {
+    _ = tasks.race(() => hedged_read(["quick"], "k", 1s) catch ReadFailed(_) { "" }, () => {})
+  }
+
+  sent = Replicas.read.calls.size
+  expect Hedging.attempts() == sent
+  expect hedged_read(List.filled(20, "stuck"), "k", 1s) fails ReadFailed { ending: :timed_out }
+  expect Hedging.attempts() == Replicas.read.calls.size
+  if sent == 0 { expect figures() == (1, 0, 1) }
+}
+
+// Waits, and then keeps every other task from running for a while.
+fn hold_core(after: Duration, time: Duration) {
+  _ = tasks.sleep(after)
+  sim.block_core(time)
+}
+
+test "a backup that falls due while the core is busy is counted only if it's sent"
+    with Hedging = Hedger<Text>(:fixed(20ms), share: 0.5, burst: 10) {
+  sim.set_max_delay(0ms)
+  (value, _) = tasks.all(() => hedged_read(["brisk", "brisk"], "k", 1s), () => hold_core(1ms, 50ms))
+  expect value == "k from brisk"
+  expect [(1, 0, 1), (2, 1, 2)].has(figures())
 }
 
 // A read of up to three hosts, by a caller who may give up sooner than its timeout.
