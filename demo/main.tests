@@ -1,11 +1,22 @@
 import sim
 import system { FakeLog, FakeStdout }
 
+// The key of each call that has reached a replica. `Replicas.read.calls` won't do for that, since
+// it also lists a canceled task's calls, which go nowhere.
+shared port Received = Inbox { add, keys }
+
+type Inbox { entries: List<Text> = [] }
+
+fn Inbox.add(edit self, key: Str) { @entries.push(key) }
+
+fn Inbox.keys(self) -> List<Text> { @entries }
+
 // A host's name says how it behaves.
 type ScriptedReplicas {}
 
 ScriptedReplicas is Replicas {
   fn read(self, host: Str, key: Str) -> Replicas.read {
+    Received.add(key)
     latency = match host {
       "stuck" => 4s
       "slow" => 100ms
@@ -21,7 +32,7 @@ ScriptedReplicas is Replicas {
   }
 }
 
-with Replicas = ScriptedReplicas {}
+with Received = Inbox {}, Replicas = ScriptedReplicas {}
 
 test "a stuck replica is overtaken, and its read is canceled"
     with Hedging = Hedger<Text>(:fixed(10ms), 0.5, 5) {
@@ -62,6 +73,8 @@ test "whatever fails, a read gets its own value or none, and the replicas get no
         if value is some(text) { expect text == "{n} from slow" or text == "{n} from quick" }
       }
 
+      // A call may be lost on its way, but each attempt makes one.
+      expect Replicas.read.calls.size == Hedging.attempts()
       expect Replicas.read.calls.count(call => call.args.host == "quick") <= Hedging.backups()
       expect Hedging.backups() * 4 <= Hedging.attempts()
     }
@@ -90,7 +103,7 @@ test "reads that are out of time before they start earn no backups"
 
 // The attempts, the backups and the calls that the replicas have received.
 fn figures() -> (Int, Int, Int) {
-  (Hedging.attempts(), Hedging.backups(), Replicas.read.calls.size)
+  (Hedging.attempts(), Hedging.backups(), Received.keys().size)
 }
 
 test "reads that are canceled just after they start earn nothing unless they're sent"
@@ -100,10 +113,10 @@ test "reads that are canceled just after they start earn nothing unless they're 
     _ = tasks.race(() => hedged_read(["quick"], "k", 1s) catch ReadFailed(_) { "" }, () => {})
   }
 
-  sent = Replicas.read.calls.size
+  sent = Received.keys().size
   expect Hedging.attempts() == sent
   expect hedged_read(List.filled(20, "stuck"), "k", 1s) fails ReadFailed { ending: :timed_out }
-  expect Hedging.attempts() == Replicas.read.calls.size
+  expect Hedging.attempts() == Received.keys().size
   if sent == 0 { expect figures() == (1, 0, 1) }
 }
 
@@ -121,8 +134,7 @@ test "a backup that falls due while the core is busy is counted only if it's sen
   expect [(1, 0, 1), (2, 1, 2)].has(figures())
 }
 
-// A read of up to three hosts, by a caller who may give up sooner than its timeout.
-type Host = quick | slow | stuck | broken
+type Host = quick | brisk | slow | stuck | broken
 
 table Limit | time: Duration {
   expired   | 0s
@@ -132,25 +144,50 @@ table Limit | time: Duration {
   long      | 1s
 }
 
-data Read { hosts: (Host?, Host?, Host?), timeout: Limit, patience: Limit }
+// What cancels a read, if it's still going: nothing, a task that ends at once, or one that sleeps.
+type Rival = nobody | instant | sleeper(Limit)
+
+// A read of up to three hosts, by a caller who may give up sooner than its timeout. Another task
+// takes the core at `busy.0` for `busy.1`.
+data Read {
+  hosts: (Host?, Host?, Host?),
+  timeout: Limit,
+  patience: Limit,
+  rival: Rival,
+  busy: (Limit, Limit)?,
+}
+
+fn Read.run(self, key: Str) {
+  (a, b, c) = @hosts
+  names = [a, b, c].filter_map(host => host.map(it => "{it}"))
+  _ = tasks.race(
+    () => tasks.limit_waits(
+      @patience.time,
+      () => hedged_read(names, key, @timeout.time),
+    ) catch ReadFailed(_) {
+      ""
+    },
+    () => match @rival {
+      :nobody => { _ = tasks.sleep(forever) }
+      :instant => {}
+      :sleeper(limit) => { _ = tasks.sleep(limit.time) }
+    },
+  )
+}
 
 test "the budget counts just what the replicas receive" (reads: [Read; 8])
     with Hedging = Hedger<Text>(:fixed(10ms), share: 0.4, burst: 2) {
   sim.set_max_delay(0ms)
-  _ = tasks.map_index(reads.size, n => {
-    Read { hosts: (a, b, c), timeout, patience } = reads[n]
-    names = [a, b, c].filter_map(host => host.map(it => "{it}"))
-    tasks.limit_waits(
-      patience.time,
-      () => hedged_read(names, "{n}", timeout.time),
-    ) catch ReadFailed(_) {
-      ""
-    }
-  })
+  simulate(only: [], () => tasks.each_index(reads.size, n => {
+    _ = tasks.all(
+      () => reads[n].run("{n}"),
+      () => if reads[n].busy is some((after, span)) { hold_core(after.time, span.time) },
+    )
+  }))
 
   // Each read has its own key, so the rest of the calls are backups.
-  received = Replicas.read.calls
-  first_attempts = Set.of(received.map(call => call.args.key)).size
+  received = Received.keys()
+  first_attempts = Set.of(received).size
   expect first_attempts == Hedging.attempts() - Hedging.backups()
   expect received.size - first_attempts == Hedging.backups()
 }
