@@ -19,6 +19,7 @@
 13. A backup's allowance comes back at most once, and only when that backup counts as unsent.
 14. An attempt that counts as unsent never wins, is never canceled and never earns a strike.
 15. A well name falls sick as soon as, in any stretch of its counted results since it was last sick, its strikes outnumber its wins by my limit.
+16. The demo's figures count just the calls that its replicas receive, whenever a read is canceled or kept waiting.
 
 ## Other rules
 - A call launches at most one attempt, and the delay runs from the last launch. So a late call doesn't set off several backups at once.

@@ -43,6 +43,8 @@ fn main() {
 
 For real calls, start from [demo/main.stet](demo/main.stet), where 100 tasks share a hedger and read from replicas that sometimes stall. Build it with `stet build demo/main.stet -o tmp/demo`, and run `tmp/demo`. Making about 4% of the attempts backups cuts its 99th percentile from 200 ms to about 30. Then it takes a replica down, and steering cuts the failed reads from about 29% to 1%.
 
+**Send each attempt as soon as you're told to launch it, with no wait in between,** as the demo does. It's already counted, and a first attempt earns allowance even if you never send it. If you hand it to another task, a read that's canceled meanwhile pays for backups without having sent anything.
+
 | Call | What it does |
 |-|-|
 | `Hedger<T>(delay, share, burst)` | Makes a hedger for alternatives of type T. To steer around sick ones, pass `steering` too. |
@@ -184,6 +186,6 @@ The rules for one call are in hedge.stet, core/rules.stet and core/sickness.stet
 - The defaults of `window` and `min_samples`, the figure that `allowance()` returns, and the words that endings and failures print.
 - That your code can't copy a hedger or a request, edit a request's alternatives or forge an attempt. The compiler refuses those, and test/user.sh checks that it still does.
 - That a name has one record however many requests use it, and none until its first strike.
-- The examples above, and the demo, whose tests have several tasks share a hedger, and compare its counts with what the replicas receive.
+- The examples above, and the demo, whose tests have several tasks share a hedger, and compare its counts with what the replicas receive while reads are canceled and the core is kept busy. test/overload.sh does that on the real clock. A call that's lost or canceled on its way to a replica still counts as sent.
 
 The whole hedger is also compared with a slow model over random calls, with steering and without, and with unsent attempts. A setting that's out of range is refused by its type: when your program is built, or else by a panic where you make the value.

@@ -3,9 +3,10 @@
 // and with it. To hedge calls of your own, copy `hedged_read` and its helpers, and replace
 // Replicas.
 
-import hedge { Adaptive, Attempt, Ending, Hedger, Request, Share, Steering, Step }
-import queue { Queue }
-import tasks
+import hedge {
+  Adaptive, Attempt, Ending, Hedger, Request, Share, Steering, Step, WrongHedger, WrongRequest,
+}
+import tasks { Notify }
 
 const clients = 100
 const reads_per_client = 30
@@ -19,77 +20,104 @@ port Replicas {
   read(host: Str, key: Str) within 5s -> value(Text) | down
 }
 
-data Job { attempt: Attempt, host: Text }
-data Reply { attempt: Attempt, value: Text? }
 data ReadFailed { ending: Ending }
 
 ReadFailed is Shown {
   fn text(self) -> Text { "no value was read: {@ending}" }
 }
 
-// Returns the first value that a replica gives. Each attempt runs in a task of its own.
+// Returns the first value that a replica gives.
+//
+// The hedger counts an attempt as soon as it says to launch it, and a first attempt earns allowance
+// even if it's then reported as unsent. So the task that's told to launch an attempt sends it, with
+// no wait in between. If it were handed to another task, a cancel or a win could get there first.
 fn hedged_read(replicas: [Text], key: Str, timeout: Duration) -> Text {
-  Queue<Job>.new(replicas.size)
-    .with_handle(jobs => Queue<Reply>.new(replicas.size).with_handle(replies => {
-      // Only the step that settles a request cancels anything, and it cancels all that's running.
-      // So it's enough to cancel the workers when `drive` returns.
-      tasks.cancel_when(
-        () => drive(
-          replicas,
-          timeout,
-          job => { _ = queue.put(jobs, job) },
-          () => queue.pop(replies),
-        ),
-        () => tasks.workers(
-          () => queue.pop(jobs),
-          job => { _ = queue.put(replies, run(job, key)) },
-        ),
-      )
-    }))
-}
+  request = Hedging.open(replicas, Clock.monotonic() + timeout)
+  alarm_set = Notify.new()
+  with Reading = Progress { request, alarm_set } {
+    // A full pool would have no task left to notice the deadline.
+    tasks.workers(
+      max_tasks: tasks.unlimited,
+      () => wait_for_alarm(alarm_set),
+      _ => take_turn(replicas, key),
+    )
 
-fn run(job: Job, key: Str) -> Reply {
-  value = if Replicas.read(job.host, key) is :value(text) { some(text) } else { none }
-  Reply { attempt: job.attempt, value }
-}
-
-// Does what the hedger says until the request settles.
-fn drive(
-  replicas: [Text],
-  timeout: Duration,
-  launch: fn(take Job),
-  next_reply: fn() -> tasks.Next<Reply>,
-) -> Text {
-  var request = Hedging.open(replicas, Clock.monotonic() + timeout)
-  var step = poll_or_abandon(edit request)
-  loop {
-    if step.launch is some(attempt) {
-      launch(Job { attempt, host: request.alternatives[attempt.index] })
-    }
-
-    wake = match step.next {
-      :call_at(time) => time
-      :settled(ending) => fail ReadFailed { ending }
-      :already_settled => panic("the loop ends when the request settles")
-    }
-
-    if tasks.limit_waits(wake - Clock.monotonic(), next_reply) is :ok(reply) {
-      outcome: hedge.Outcome = if reply.value is none { :failed } else { :succeeded }
-      step = Hedging.report(edit request, reply.attempt, outcome, Clock.monotonic()) catch e {
-        panic("{e}")
-      }
-
-      if step.next is :settled(:won(_)) and reply.value is some(value) { return value }
-    } else {
-      step = poll_or_abandon(edit request)
-    }
+    Reading.finish()
   }
 }
 
-// A canceled task can't send anything, and an attempt that isn't sent mustn't earn allowance.
-fn poll_or_abandon(edit request: Request<Text>) -> Step {
-  if tasks.is_canceled() { return request.abandon() }
-  Hedging.poll(edit request, Clock.monotonic()) catch e { panic("{e}") }
+// Gives one task a turn each time that the hedger has asked to be called.
+fn wait_for_alarm(alarm_set: Notify) -> tasks.Next<()> {
+  while tasks.may_wait() {
+    time_left = Reading.alarm() - Clock.monotonic()
+    if time_left <= 0s {
+      Reading.clear_alarm()
+      return :ok(())
+    }
+
+    _ = alarm_set.wait(time_left)
+  }
+
+  :done
+}
+
+// Polls the request, and sends what that launches, and then its replacement if it fails. A canceled
+// task can't send anything, and its failure isn't the replica's, so it tells the hedger nothing.
+fn take_turn(replicas: [Text], key: Str) {
+  if tasks.is_canceled() { return }
+  var step = Reading.poll() catch e { panic("{e}") }
+  while step.launch is some(attempt) {
+    reply = Replicas.read(replicas[attempt.index], key)
+    if tasks.is_canceled() { return }
+    value = if reply is :value(text) { some(text) } else { none }
+    step = Reading.report(attempt, value) catch e { panic("{e}") }
+  }
+
+  // Only the step that settles a request cancels anything, and it cancels all that's running.
+  if step.next is :settled(_) { tasks.cancel_siblings() }
+}
+
+// What one read's tasks share. `alarm_time` is when to poll next.
+shared port Reading = Progress { alarm, clear_alarm, poll, report, finish }
+
+type Progress {
+  request: Request<Text>,
+  alarm_set: Notify,
+  alarm_time: MonotonicTime = MonotonicTime.distant_past(),
+  value: Text? = none,
+}
+
+fn Progress.alarm(self) -> MonotonicTime { @alarm_time }
+
+fn Progress.clear_alarm(edit self) { @alarm_time = MonotonicTime.distant_future() }
+
+fn Progress.poll(edit self) -> Step fails WrongHedger {
+  step = Hedging.poll(edit @request, Clock.monotonic())
+  @set_alarm(step)
+  step
+}
+
+fn Progress.report(edit self, attempt: Attempt, take value: Text?) -> Step
+    fails WrongHedger | WrongRequest {
+  outcome: hedge.Outcome = if value is none { :failed } else { :succeeded }
+  step = Hedging.report(edit @request, attempt, outcome, Clock.monotonic())
+  if step.next is :settled(:won(_)) { @value = value }
+  @set_alarm(step)
+  step
+}
+
+fn Progress.set_alarm(edit self, step: Step) {
+  if step.next is :call_at(time) {
+    @alarm_time = time
+    @alarm_set.wake_all()
+  }
+}
+
+// Returns the winner's value. If the request hasn't settled, its caller has given up.
+fn Progress.finish(edit self) -> Text fails ReadFailed {
+  _ = @request.abandon()
+  ending = @request.ending() else panic("an abandoned request has ended")
+  @value else fail ReadFailed { ending }
 }
 
 // Most reads take 5 to 15 ms, but one in forty stalls. A host that's down refuses them all.

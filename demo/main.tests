@@ -42,6 +42,14 @@ test "a stuck replica is overtaken, and its read is canceled"
   expect Clock.monotonic() - start == 12ms
 }
 
+test "a failure is replaced at once, and the next backup comes a delay after that"
+    with Hedging = Hedger<Text>(:fixed(10ms), 0.75, 5) {
+  sim.set_max_delay(0ms)
+  start = Clock.monotonic()
+  expect hedged_read(["broken", "stuck", "quick"], "k", 1s) == "k from quick"
+  expect Clock.monotonic() - start == 14ms
+}
+
 test "a read that gets no value says why" with Hedging = Hedger<Text>(:fixed(10ms), 0.5, 5) {
   expect hedged_read(["broken", "broken"], "k", 1s) fails ReadFailed { ending: :failed(:exhausted) }
   expect hedged_read(["stuck", "stuck"], "k", 1s) fails ReadFailed { ending: :timed_out }
@@ -117,7 +125,8 @@ test "reads that are canceled just after they start earn nothing unless they're 
   expect Hedging.attempts() == sent
   expect hedged_read(List.filled(20, "stuck"), "k", 1s) fails ReadFailed { ending: :timed_out }
   expect Hedging.attempts() == Received.keys().size
-  if sent == 0 { expect figures() == (1, 0, 1) }
+  expect sent > 0 or figures() == (1, 0, 1)
+  expect (Received.keys().size - sent - 1) * 10 <= Received.keys().size
 }
 
 // Waits, and then keeps every other task from running for a while.
