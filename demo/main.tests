@@ -18,6 +18,7 @@ ScriptedReplicas is Replicas {
   fn read(self, host: Str, key: Str) -> Replicas.read {
     Received.add(key)
     latency = match host {
+      "distant" => 6s
       "stuck" => 4s
       "slow" => 100ms
       "brisk" => 5ms
@@ -56,6 +57,21 @@ test "a read that gets no value says why" with Hedging = Hedger<Text>(:fixed(10m
   expect tasks.limit_waits(50ms, () => hedged_read(["stuck"], "k", 1s)) fails ReadFailed {
     ending: :failed(:abandoned),
   }
+}
+
+test "a slow replica has until the read's own timeout"
+    with Hedging = Hedger<Text>(:fixed(20s), share: 0.5, burst: 10) {
+  sim.set_max_delay(0ms)
+  start = Clock.monotonic()
+  if each(true, false) {
+    expect hedged_read(["distant", "distant"], "k", 30s) == "k from distant"
+    expect Clock.monotonic() - start == 6s
+  } else {
+    expect hedged_read(["distant", "distant"], "k", 5500ms) fails ReadFailed { ending: :timed_out }
+    expect Clock.monotonic() - start == 5500ms
+  }
+
+  expect figures() == (1, 0, 1)
 }
 
 test "tasks that all want a backup at once share one budget" {
