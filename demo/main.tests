@@ -74,6 +74,40 @@ test "a slow replica has until the read's own timeout"
   expect figures() == (1, 0, 1)
 }
 
+type LaggingReplicas { latency: Duration }
+
+LaggingReplicas is Replicas {
+  fn read(self, _host: Str, key: Str) -> Replicas.read {
+    if tasks.sleep(@latency) is :woke { :value(key) } else { :down }
+  }
+}
+
+test "only a reply, its own timeout or its caller ends a read" (
+  latency: u32,
+  timeout: u32,
+  patience: u32,
+) with Hedging = Hedger<Text>(:fixed(10ms), share: 0.5, burst: 10) {
+  sim.set_max_delay(0ms)
+  start = Clock.monotonic()
+  result = with Replicas = LaggingReplicas { latency: latency * 1ms } {
+    tasks.limit_waits(
+      patience * 1ms,
+      () => hedged_read(hosts, "k", timeout * 1ms),
+    ) catch ReadFailed(e) {
+      "{e.ending}"
+    }
+  }
+
+  // In a tie, either may come first.
+  took = Clock.monotonic() - start
+  expect took == min(latency, min(timeout, patience)) * 1ms
+  expect [
+    (latency, "k"),
+    (timeout, "the deadline passed"),
+    (patience, "the request was abandoned"),
+  ].any(((ms, text)) => ms * 1ms == took and text == result)
+}
+
 test "tasks that all want a backup at once share one budget" {
   simulate(only: [], () => {
     with Hedging = Hedger<Text>(:fixed(10ms), share: 0.25, burst: 2) {
