@@ -36,6 +36,7 @@
 - A name that falls sick rests from that call's time as its request counts time, even if that's past the deadline.
 - A rest is over at exactly its end, by the time of the request that's choosing.
 - Names are compared and sorted byte by byte, and are read once, when the request is opened.
+- In the demo, only a read's own timeout, its caller or another attempt's win ends a stalled attempt.
 
 The owner has accepted these limits:
 - A request can fail as `over_budget` with alternatives untried, since replacing a failure takes allowance.

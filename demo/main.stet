@@ -16,8 +16,9 @@ const delay: hedge.Delay = :adaptive(Adaptive { percentile: 95, max_delay: 50ms 
 // Every task uses the same hedger, and so the same budget. Across cores, make it a `locked port`.
 shared port Hedging = Hedger<Text> { open, poll, report, attempts, backups, delay, sick }
 
+// A call has no time limit of its own, so only its read's timeout or its caller ends a stall.
 port Replicas {
-  read(host: Str, key: Str) within 5s -> value(Text) | down
+  read(host: Str, key: Str) within forever -> value(Text) | down
 }
 
 data ReadFailed { ending: Ending }
