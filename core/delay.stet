@@ -14,7 +14,11 @@ pub data Adaptive {
 
   // How many samples are enough. A full window always is.
   min_samples: SampleCount = 20,
-}
+
+  // The shortest delay. A replica that's slower than the delay plus its stand-in's reply loses its
+  // trials, so make this as long as the slowest healthy replica may take.
+  min_delay: Wait = 0s,
+} where min_delay <= max_delay
 
 pub type Delay = fixed(Wait) | adaptive(Adaptive)
 

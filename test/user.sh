@@ -74,3 +74,5 @@ refused private-field 'hedger.budget.count_first_attempt()'
 refused private-field 'hedger.health.win("east", 0)'
 refused private-field '_ = hedge.Attempt { ..attempt, index: 1 }'
 refused literal-range '_ = hedge.Hedger<Int>(:fixed(20ms), share: 1, burst: 10)'
+refused literal-range '_ = hedge.Adaptive { percentile: 100, min_delay: -1ms, max_delay: 50ms }'
+refused literal-range '_ = hedge.Adaptive { percentile: 100, min_delay: 51ms, max_delay: 50ms }'

@@ -2,6 +2,7 @@
 
 import hedge { Adaptive, Hedger, Outcome }
 import random
+import ./runs { Answer, listed, play, steered }
 
 const start = MonotonicTime.distant_past() + 1h
 
@@ -143,4 +144,57 @@ test "backups go on rescuing requests when a replica stops answering" {
   }
 
   expect hedger.delay() == 50ms
+}
+
+fn slowest(min_delay: Duration) -> Hedger<Text> {
+  adaptive = Adaptive { percentile: 100, min_delay, max_delay: 50ms, min_samples: 1 }
+  Hedger<Text>(:adaptive(adaptive), share: 0, burst: 10)
+}
+
+test "the delay is the percentile, or the minimum if that's longer" {
+  (min_delay, after_7, after_40) = each((30ms, 30, 40), (0ms, 7, 40), (50ms, 50, 50))
+  var hedger = slowest(min_delay)
+  expect hedger.delay() == 50ms
+
+  var first = runs.start(edit hedger, 0, timeout: 1000)
+  first.report(edit hedger, 0, :succeeded, 7)
+  expect hedger.delay() == after_7 * 1ms
+
+  var second = runs.start(edit hedger, 100, timeout: 1000)
+  expect second.told == "launch A, call at {100 + after_7}"
+  second.report(edit hedger, 0, :succeeded, 140)
+  expect hedger.delay() == after_40 * 1ms
+}
+
+test "an attempt that times out earns a strike only if it has run for the minimum" {
+  adaptive = Adaptive { percentile: 100, min_delay: 30ms, max_delay: 50ms, min_samples: 1 }
+  var hedger = steered(delay: :adaptive(adaptive))
+  _ = runs.quick(edit hedger, 0, :succeeded)
+
+  (timeout, sick) = each((29, ""), (30, "A until 1130"))
+  var run = runs.start(edit hedger, 100, timeout)
+  run.poll(edit hedger, 100 + timeout)
+  expect listed(hedger) == sick
+}
+
+// East is slower than west, and is down for two minutes. Returns how many of the 6,000 requests
+// after that it wins, and the names that are still sick.
+fn after_outage(adaptive: Adaptive) -> (Int, List<Text>) {
+  var hedger = steered(share: 0.05, strike_limit: 5, delay: :adaptive(adaptive), rest: 10s)
+  var wins = 0
+  up = Answer { outcome: :succeeded, after: 30ms }
+  down = Answer { outcome: :failed, after: 1ms }
+  west = Answer { outcome: :succeeded, after: 10ms }
+  for n in 0..8400 {
+    ending = play(edit hedger, n * 100, if 1200 <= n < 2400 { down } else { up }, west)
+    if n >= 2400 and ending == "east won" { wins += 1 }
+  }
+
+  (wins, hedger.sick().map(sick => sick.name))
+}
+
+test "a slower replica comes back after an outage, if the minimum gives it time" {
+  adaptive = Adaptive { percentile: 95, max_delay: 100ms }
+  expect after_outage(Adaptive { ..adaptive, min_delay: 30ms }) == (5995, [])
+  expect after_outage(adaptive) == (0, ["east"])
 }
