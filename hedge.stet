@@ -356,6 +356,11 @@ pub fn Request.abandon(edit self) -> Step {
 pub fn Hedger.delay(self) -> Wait {
   claim rules.is_right_delay(rules.setting(@pacer), rules.samples(@pacer), result)
 
+  // However quick or slow the replies have been, it stays within what the user allowed.
+  claim if rules.setting(@pacer) is :adaptive(options) {
+    options.min_delay <= result <= options.max_delay
+  }
+
   @pacer.delay()
 }
 

@@ -201,7 +201,7 @@ pub spec fn samples(pacer: Pacer) -> [Wait] {
 }
 
 // An adaptive delay is the maximum until there are enough samples. Then it's their percentile, or
-// the maximum if that's shorter.
+// the maximum if that's shorter, or the minimum if that's longer.
 pub spec fn is_right_delay(chosen: Delay, recent: [Wait], wait: Wait) -> Bool {
   :adaptive(options) = chosen else return chosen == :fixed(wait)
   if recent.size < options.min_samples and recent.size < options.window {
@@ -210,8 +210,8 @@ pub spec fn is_right_delay(chosen: Delay, recent: [Wait], wait: Wait) -> Bool {
 
   everything = Percentile(100).units
   needed = options.percentile.units * recent.size
-  wait <= options.max_delay
-    and recent.count(sample => sample < wait) * everything < needed
+  options.min_delay <= wait <= options.max_delay
+    and (wait == options.min_delay or recent.count(sample => sample < wait) * everything < needed)
     and (wait == options.max_delay or recent.count(sample => sample <= wait) * everything >= needed)
 }
 

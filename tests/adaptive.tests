@@ -198,3 +198,23 @@ test "a slower replica comes back after an outage, if the minimum gives it time"
   expect after_outage(Adaptive { ..adaptive, min_delay: 30ms }) == (5995, [])
   expect after_outage(adaptive) == (0, ["east"])
 }
+
+test "a replica that answers within the minimum wins its trial, whatever came before" (
+  stand_in: List<u8>,
+  latency: u8,
+  spare: u8,
+) {
+  min_delay = latency * 1ms + spare * 1ms
+  adaptive = Adaptive { percentile: 50, min_delay, max_delay: 600ms, window: 3 }
+  var hedger = steered(share: 0.5, delay: :adaptive(adaptive), rest: 1h)
+  down = Answer { outcome: :failed, after: 1ms }
+  for n, ms in [u8(0)] + stand_in {
+    expect play(edit hedger, n * 1000, down, Answer { outcome: :succeeded, after: ms * 1ms })
+      == "west won"
+  }
+
+  east = Answer { outcome: :succeeded, after: latency * 1ms }
+  west = Answer { outcome: :succeeded, after: 0ms }
+  expect play(edit hedger, 2h.ms(), east, west) == "east won"
+  expect listed(hedger) == ""
+}

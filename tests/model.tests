@@ -9,8 +9,16 @@ import random
 const window = 5
 const min_samples = 2
 
-// With no percentile, the delay is fixed.
-data Settings { share_percent: Int, burst: u32, delay: Int, percentile: Int?, sickness: Sickness? }
+// With no percentile, the delay is fixed. With one, `delay` is the maximum.
+data Settings {
+  share_percent: Int,
+  burst: u32,
+  delay: Int,
+  percentile: Int?,
+  min_delay: Int = 0,
+  sickness: Sickness?,
+}
+
 data Sickness { limit: Int, rest: Int }
 
 type Status = running | failed | unsent | succeeded | too_late | canceled
@@ -78,7 +86,9 @@ fn Model.delay(self) -> Int {
   last = @samples.last_items(window)
   if last.size < min_samples { return @settings.delay }
   for ms in 0..@settings.delay {
-    if 100 * last.count(sample => sample <= ms) >= percentile * last.size { return ms }
+    if 100 * last.count(sample => sample <= ms) >= percentile * last.size {
+      return max(ms, @settings.min_delay)
+    }
   }
 
   @settings.delay
@@ -257,7 +267,13 @@ fn answer_of(step: Step) -> Answer {
 fn hedger_for(settings: Settings) -> Hedger<Int> {
   wait = settings.delay * 1ms
   delay: Delay = if settings.percentile is some(percent) {
-    :adaptive(Adaptive { percentile: Percentile(percent), max_delay: wait, window, min_samples })
+    :adaptive(Adaptive {
+      percentile: Percentile(percent),
+      max_delay: wait,
+      window,
+      min_samples,
+      min_delay: settings.min_delay * 1ms,
+    })
   } else {
     :fixed(wait)
   }
@@ -282,7 +298,7 @@ type Pair {
 // model.
 fn compare(seed: u32, is_steered: Bool, has_unsent: Bool) -> (List<Answer>, Model) {
   var rng = random.new(seed)
-  settings = Settings {
+  var settings = Settings {
     share_percent: max(rng.below(100), rng.below(100)),
     burst: u32(rng.below(4)),
     delay: rng.below(8),
@@ -293,6 +309,8 @@ fn compare(seed: u32, is_steered: Bool, has_unsent: Bool) -> (List<Answer>, Mode
       none
     },
   }
+
+  if rng.below(2) == 0 { settings.min_delay = rng.below(settings.delay + 1) }
 
   var hedger = hedger_for(settings), model = Model { settings }
   var pairs = List<Pair>(), answers = List<Answer>(), clock = 10
