@@ -20,6 +20,7 @@
 14. An attempt that counts as unsent never wins, is never canceled and never earns a strike.
 15. A well name falls sick as soon as, in any stretch of its counted results since it was last sick, its strikes outnumber its wins by my limit.
 16. The demo's figures count just the calls that its replicas receive, whenever a read is canceled or kept waiting.
+17. An adaptive delay is never below my minimum or above my maximum.
 
 ## Other rules
 - A call launches at most one attempt, and the delay runs from the last launch. So a late call doesn't set off several backups at once.

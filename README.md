@@ -77,14 +77,14 @@ A refund takes time in proportion to the later backups that the budget hasn't ye
 Every attempt after a request's first is a backup, **even one that replaces a failure**, until it's reported as unsent. `share` is from 0 to just under 1, and counts backups among all attempts: at 0.1, nine first attempts earn one backup. The budget starts empty and saves up at most `burst` backups. If nothing is running and there's no allowance for the next alternative, the request fails at once as `:over_budget`.
 
 ### The delay
-`:fixed(20ms)` always waits that long. `:adaptive(Adaptive { percentile: 95, max_delay: 100ms })` waits for that percentile of the last 1,000 latencies (`window`). It never waits longer than `max_delay`, which it also uses until it has 20 latencies (`min_samples`) or a full window.
+`:fixed(20ms)` always waits that long. `:adaptive(Adaptive { percentile: 95, max_delay: 100ms })` waits for that percentile of the last 1,000 latencies (`window`). It never waits longer than `max_delay`, which it also uses until it has 20 latencies (`min_samples`) or a full window. It never waits less than `min_delay`, which is zero unless you give one, and may be anything up to `max_delay`. Backups, strikes and `delay()` all use that one delay. If you steer, see below for how to choose the minimum.
 
 A latency is how long a request's first attempt ran, until it won, lost or timed out. Timing only the winners would hide the slow attempts, and drag the delay down. Abandoned requests and first attempts that fail or are unsent before the deadline aren't counted. So end stalled requests by their deadline, and not by a shorter timeout of your own. Give requests whose deadlines are shorter than a usual reply their own hedger, or their timeouts pass for quick replies.
 
 Recording a latency takes time in proportion to the window. A whole request cost about 0.2 µs with the default window, and about 20 µs with one of 100,000. A report takes time in proportion to its request's running attempts.
 
 ### Steering around sick alternatives
-Without `steering`, alternatives are tried strictly in order, and one that's down goes on costing backups. With it, the hedger notices, goes elsewhere and comes back by itself.
+Without `steering`, alternatives are tried strictly in order, and one that's down goes on costing backups. With it, the hedger notices, goes elsewhere and comes back once that alternative wins a trial.
 
 ```stet
 import acme/hedge { Hedger, Steering }
@@ -123,6 +123,8 @@ fn main() {
 
 A name falls sick once its strikes outnumber its wins by the limit, in any stretch of its results since it was last sick. So **a replica that wins at least as often as it's struck may stay well,** even if it fails every other request.
 
+**A replica that's slower than the delay plus its stand-in's reply loses its trials,** whenever there's allowance for the backup, and so it stays sick. An adaptive delay makes that likely, since it falls to the stand-in's latency during the outage. So set `min_delay` to the time that your slowest replica may take when it's healthy, such as its own 95th percentile, or use a fixed delay that's at least that long. If east takes 30 ms and west 10, then `Adaptive { percentile: 95, min_delay: 30ms, max_delay: 100ms }` lets east come back. The price is that no stall gets a backup sooner than the minimum.
+
 A trial is a real request, which can still fail as `:over_budget` if there's no allowance to replace it. A name only gets a trial when a launch reaches it, so one that's late in every list can stay listed long after its rest's end. A stall earns no strike if you abandon its request, or if its deadline is shorter than the delay.
 
 The hedger keeps one record for each name that has ever had a strike, so name the replica and not the request. A launch takes time in proportion to the resting alternatives that it passes over, and a report to those that its request has passed over and not yet tried. Launching all of a request's 10,000 alternatives took 1.4 s when every one was resting.
@@ -155,7 +157,7 @@ The hedger keeps one record for each name that has ever had a strike, so name th
 - The memory that's kept for refunds has a limit that depends on `burst`, and not on the number of requests.
 
 **The delay**
-- A fixed delay is always the one that you chose. An adaptive one is `max_delay` until it has enough latencies. Then it's their exact percentile (by nearest rank), or `max_delay` if that's shorter.
+- A fixed delay is always the one that you chose. An adaptive one is `max_delay` until it has enough latencies. Then it's their exact percentile (by nearest rank), or `max_delay` if that's shorter, or `min_delay` if that's longer. It's never below your minimum or above your maximum.
 - A request adds its first attempt's latency to the window when it settles. It adds none if you abandoned it, if it launched nothing, or if that attempt failed or was unsent before the deadline. Nothing else adds a latency, and only the oldest is ever dropped.
 
 **Steering**
@@ -183,7 +185,8 @@ The rules for one call are in hedge.stet, core/rules.stet and core/sickness.stet
 ## What's only tested
 - That two hedgers draw different tags.
 - That a refund after other calls leaves the budget as if the backup had never been launched. It's compared with a replay that leaves the backup out.
-- The defaults of `window` and `min_samples`, the figure that `allowance()` returns, and the words that endings and failures print.
+- That a sick replica that answers within `min_delay` wins its trial.
+- The defaults of `window`, `min_samples` and `min_delay`, the figure that `allowance()` returns, and the words that endings and failures print.
 - That your code can't copy a hedger or a request, edit a request's alternatives or forge an attempt. The compiler refuses those, and test/user.sh checks that it still does.
 - That a name has one record however many requests use it, and none until its first strike.
 - The examples above, and the demo, whose tests have several tasks share a hedger, and compare its counts with what the replicas receive while reads are canceled and the core is kept busy. test/overload.sh does that on the real clock. A call that's lost or canceled on its way to a replica still counts as sent.

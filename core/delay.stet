@@ -38,7 +38,7 @@ pub fn Pacer.delay(self) -> Wait {
     :adaptive(options, samples) => {
       is_warm = samples.recent.size >= min(options.min_samples, options.window)
       if is_warm and samples.at(options.percentile) is some(latency) {
-        min(latency, options.max_delay)
+        max(min(latency, options.max_delay), options.min_delay)
       } else {
         options.max_delay
       }

@@ -206,7 +206,8 @@ test "a replica that answers within the minimum wins its trial, whatever came be
 ) {
   min_delay = latency * 1ms + spare * 1ms
   adaptive = Adaptive { percentile: 50, min_delay, max_delay: 600ms, window: 3 }
-  var hedger = steered(share: 0.5, delay: :adaptive(adaptive), rest: 1h)
+  outage = (stand_in.size + 1) * 1s
+  var hedger = steered(share: 0.5, delay: :adaptive(adaptive), rest: outage)
   down = Answer { outcome: :failed, after: 1ms }
   for n, ms in [u8(0)] + stand_in {
     expect play(edit hedger, n * 1000, down, Answer { outcome: :succeeded, after: ms * 1ms })
@@ -215,6 +216,6 @@ test "a replica that answers within the minimum wins its trial, whatever came be
 
   east = Answer { outcome: :succeeded, after: latency * 1ms }
   west = Answer { outcome: :succeeded, after: 0ms }
-  expect play(edit hedger, 2h.ms(), east, west) == "east won"
+  expect play(edit hedger, (outage + 1s).ms(), east, west) == "east won"
   expect listed(hedger) == ""
 }
