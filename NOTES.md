@@ -1,7 +1,7 @@
 # Notes
 
 ## Open questions
-- Is it all right that a very old backup may get back less than its due? To return allowance exactly "as if it hadn't been spent", the hedger would have to remember something of every backup in a long, slow drain of the budget, which rule 12 forbids. So the return is exact for the latest `burst` + 4,096 backups at least. An older one may get back less, and never more.
+None.
 
 ## Rules that must always hold
 1. My request settles once, and nothing that's reported afterward changes the result or launches anything.
@@ -41,6 +41,7 @@
 
 The owner has accepted these limits:
 - A request can fail as `over_budget` with alternatives untried, since replacing a failure takes allowance.
+- A refund is exact for the latest `burst` + 4,096 backups launched, at least. An older one may get back less, and never more, since rule 12 forbids remembering them all.
 - A hedger that replaces another can't finish its requests.
 - A first attempt that a short deadline cuts off counts for as long as it ran, so it passes for a quick one and can lower an adaptive delay.
 - A slow first attempt gives no latency if it's abandoned or fails before the deadline, which can lower the delay too.

@@ -68,7 +68,7 @@ A request ends as `:won(attempt)`, `:timed_out`, or `:failed` with the reason `:
 An outcome counts only as an attempt's first report, before the deadline, on a request that hasn't settled. So an attempt that's been canceled can't be taken back as unsent.
 
 - **An unsent backup** stops counting as a backup or an attempt, so `backups()` and `attempts()` both go down by one. Its allowance goes back to the hedger before the same call decides on a replacement, and any request may use it.
-- **The refund** leaves the budget as if that backup had never been launched. That's a whole backup's allowance, unless the budget would have filled up meanwhile: what `burst` would have cut off doesn't come back. To keep memory bounded, a backup with more than `burst` + 4,096 later ones may get back less.
+- **The refund** leaves the budget as if that backup had never been launched. That's a whole backup's allowance, unless the budget would have filled up meanwhile: what `burst` would have cut off doesn't come back. To keep memory bounded, the refund is sure to be exact only for the latest `burst` + 4,096 backups launched, counting any that were unsent. So a backup with that many later ones, or more, may get back less, and never more.
 - **An unsent first attempt** is still its request's first. It stays in the figures and keeps what it earned, and its replacement is a backup, which takes allowance. It gives no latency.
 
 A refund takes time in proportion to the later backups that the budget hasn't yet earned back. Refunding a whole burst of 10,000, oldest first, took 40 ms, and one of 100,000 took 4 s.

@@ -105,11 +105,11 @@ test "after any few calls, the credit is as if the refunded backups had never be
   explore(Budget(each(0.3, 0.5, 0.6, 0.8), each(1, 2, 3, 6)), [], calls: 10)
 }
 
-// Saves up for that many requests, and then has each of 20,000 take one backup.
-fn drained(share: Share, burst: u32, quiet: Int) -> (Budget, List<Entry>) {
+// Saves up for `quiet` requests, and then has each of the rest take one backup.
+fn drained(share: Share, burst: u32, quiet: Int, requests: Int = 20_000) -> (Budget, List<Entry>) {
   var budget = Budget(share, burst), history = List.filled(quiet, Entry.first_attempt)
   for _ in 0..quiet { budget.count_first_attempt() }
-  for _ in 0..20_000 {
+  for _ in 0..requests {
     budget.count_first_attempt()
     expect budget.try_backup()
     history.extend([Entry.first_attempt, Entry.backup(budget.paid)])
@@ -126,6 +126,20 @@ test "a slow drain keeps few peaks, and only a very old backup's refund falls sh
     refunding.refund(number)
     expect refunding.credit + shortfall
       == replayed(0.499999, 10, history.filter(entry => entry != :backup(number)))
+  }
+}
+
+test "just as the budget forgets its oldest peaks, it refunds the latest burst + 4,096 exactly" {
+  burst: u32 = each(2, 10, 500)
+  kept = Int(burst) + 4096
+  (budget, history) = drained(0.499999, burst, quiet: 1000, requests: 2 * kept + 1)
+  expect budget.peaks.size == kept
+  for later in [0, kept - 1, kept] {
+    var refunding = copy budget
+    number = budget.paid - later
+    refunding.refund(number)
+    due = replayed(0.499999, burst, history.filter(entry => entry != :backup(number)))
+    expect if later < kept { refunding.credit == due } else { refunding.credit < due }
   }
 }
 

@@ -4,7 +4,7 @@
 import hedge { Adaptive, Hedger, Outcome, Share }
 import sim
 import tasks
-import ./runs { a, at, b, c, listed, quick, start, steered }
+import ./runs { Run, a, at, b, c, listed, quick, start, steered }
 
 fn plain(share: Share = 0.5, burst: u32 = 10) -> Hedger<Text> {
   Hedger<Text>(:fixed(20ms), share, burst)
@@ -138,6 +138,27 @@ test "backups that are unsent long after their launches don't set off more than 
   expect runs.count(run => run.told == "launch C, call at 100") == 2
   expect runs.count(run => run.told == "over_budget") == 8
   expect figures(hedger) == (12, 2, 0)
+}
+
+// Opens a request with that many alternatives, and polls it once for each.
+fn launch_all(edit hedger: Hedger<Text>, alternatives: Size) -> Run {
+  var run = start(edit hedger, 0, names: List.filled(alternatives, "A"))
+  for _ in 1..alternatives { run.poll(edit hedger, 0) }
+  run
+}
+
+test "a refund can fall short once its backup has the burst plus 4,096 later ones" {
+  var hedger = Hedger<Text>(:fixed(0ms), share: 0.499999, burst: 10)
+  for _ in 0..100 { _ = launch_all(edit hedger, 1) }
+  for _ in 0..4103 { _ = launch_all(edit hedger, 2) }
+  var run = launch_all(edit hedger, 6)
+  for _ in 0..4105 { _ = launch_all(edit hedger, 2) }
+  expect hedger.backups() == 8213 and hedger.allowance() == 5
+
+  // The last attempt has 4,105 later backups, and the one before it has 4,106.
+  (index, allowance) = each((5, 6), (4, 5))
+  run.report(edit hedger, index, :unsent, 0)
+  expect hedger.allowance() == allowance
 }
 
 shared port Hedging = Hedger<Text> { open, poll, report, attempts, backups, allowance }
