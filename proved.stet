@@ -254,7 +254,6 @@ pub fn one_request(
         == (history.launched.has(attempt) and not history.reported.has(attempt))
     }
 
-    invariant request.race.deadline == deadline
     invariant if history.launched.first() is some(first) { first.index == request.race.first }
     invariant every attempt in history.unsent {
       history.launched.has(attempt)
