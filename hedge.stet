@@ -178,6 +178,7 @@ pub fn Hedger.open(edit self, take alternatives: List<T>, deadline: MonotonicTim
 
 // Tells a request the time. Call it once the request is open, and then whenever a step says to.
 // Extra calls do no harm.
+// allow(repeated-copy): the demo calls this from a shared method, which copies no request.
 pub fn Hedger.poll(edit self, edit request: Request<T>, now: MonotonicTime) -> Step
     fails WrongHedger {
   spec before = old request.race
@@ -241,6 +242,7 @@ pub fn Hedger.poll(edit self, edit request: Request<T>, now: MonotonicTime) -> S
 // Tells a request how one of its attempts ended, and the time. A reply that's late or repeated may
 // be reported too, and counts only as a `poll`. Use an attempt's answer only if the step says that
 // the request has just settled with that attempt as its winner.
+// allow(repeated-copy): the demo calls this from a shared method, which copies no request.
 pub fn Hedger.report(
   edit self,
   edit request: Request<T>,
