@@ -45,4 +45,8 @@ The owner has accepted these limits:
 - A hedger that replaces another can't finish its requests.
 - A first attempt that a short deadline cuts off counts for as long as it ran, so it passes for a quick one and can lower an adaptive delay.
 - A slow first attempt gives no latency if it's abandoned or fails before the deadline, which can lower the delay too.
+- An unsent backup may get nothing back if the budget has refilled meanwhile, and its request can then fail as `over_budget`.
+- One pause in the caller can make a healthy replica sick, and the wins of attempts that were already under way don't make it well.
+- A pattern for an `Attempt` needs `..`, because of a field that users can't read.
+- A share can't be made from a float or from text, except through JSON. `Share.units` takes millionths.
 - Each hedger draws one random number, so a program has to grant `may use Random.bytes`.

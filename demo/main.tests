@@ -309,7 +309,7 @@ test "the demo shows backups cutting the tail, and steering saving reads" {
       line => line.cut_text(": ").1.map(rest => rest.cut(' ').0.to_int() else panic("not a number"))
     )
 
-  // The clients all start at once, so 34 reads go to east before its first reply.
+  // The clients all start at once, so up to 34 reads go to east before its first reply.
   expect failures.size == 2 and failures[0] > 750 and failures[1] <= 34
   expect printed.count(" is sick") == 1 and printed.contains("  east is sick")
 }
