@@ -4,23 +4,20 @@
 None.
 
 ## Rules that must always hold
-1. My request settles once, and nothing that's reported afterward changes the result or launches anything.
-2. The first success that I report before the deadline is the only winner. One at or after the deadline never wins, even if the hedger hasn't yet been told that the time is up.
-3. When my request settles, each attempt that's still running is canceled exactly once, and no other attempt ever is.
-4. A request that nothing answers still ends: in failure once nothing is running and nothing more can be launched, or else at its deadline. I'm never told to sleep past that.
-5. Across all my requests, at every moment, backups are at most my chosen share of the attempts launched. Every attempt after a request's first is a backup, wherever it stands in my list, and even if it replaces a failure. A backup that counts as unsent stops being a backup or an attempt, here and in rule 6.
+1. My request settles once, and nothing that's reported afterward changes the result or launches anything. Its only winner is the first success that I report before the deadline. One at or after the deadline never wins, even if the hedger hasn't yet been told that the time is up.
+2. When my request settles, each attempt that's still running is canceled exactly once, and no other attempt ever is.
+3. A request that nothing answers still ends: in failure once nothing is running and nothing more can be launched, or else at its deadline. I'm never told to sleep past that.
+4. Each launch takes the earliest of my untried alternatives that isn't resting, or the earliest of them if all are. Each is tried at most once, and my list never changes. A backup isn't launched before its delay is up, unless an attempt has failed or was unsent.
+5. Across all my requests, at every moment, backups are at most my chosen share of the attempts launched. Every attempt after a request's first is a backup, wherever it stands in my list, and even if it replaces a failure.
 6. However long things have been quiet, a burst of backups is no larger than my cap plus what new requests earn meanwhile, rounded up.
-7. Each launch takes the earliest of my untried alternatives that isn't resting, or the earliest of them if all are. Each is tried at most once, and a backup isn't launched before its delay is up unless an attempt has failed or was unsent. They stay as I gave them, even after the request settles.
-8. A reply to one request never wins, fails or changes another, even if they have different hedgers. Requests affect each other only through their hedger's budget, delay and record of each name.
-9. Only the hedger that opened my request pays for its backups, earns allowance from it or learns its latency and its attempts' results. Any other refuses it.
+7. An attempt that counts as unsent never wins, is never canceled and never earns a strike. If it's a backup, it stops being a backup or an attempt in rules 5 and 6, and its allowance comes back at most once. No other allowance ever comes back.
+8. An adaptive delay is never below my minimum or above my maximum.
+9. A well name falls sick as soon as, in any stretch of its counted results since it was last sick, its strikes outnumber its wins by my limit.
 10. While a name stays sick, it's launched ahead of an untried well one at most once per rest, however many requests are under way.
 11. Sickness changes only which alternative is launched, never whether or when. Even if all are sick my request is tried, and it's exhausted only when every alternative has failed or was unsent.
-12. Memory may grow with the number of names, but not with the number of requests served.
-13. A backup's allowance comes back at most once, and only when that backup counts as unsent.
-14. An attempt that counts as unsent never wins, is never canceled and never earns a strike.
-15. A well name falls sick as soon as, in any stretch of its counted results since it was last sick, its strikes outnumber its wins by my limit.
-16. The demo's figures count just the calls that its replicas receive, whenever a read is canceled or kept waiting.
-17. An adaptive delay is never below my minimum or above my maximum.
+12. Requests affect each other only through the budget, the delay and the record of each name in the hedger that opened them. Any other hedger refuses my request, and a reply to one request never wins, fails or changes another.
+13. Memory may grow with the number of names, but not with the number of requests served.
+14. The demo's figures count just the calls that its replicas receive, whenever a read is canceled or kept waiting.
 
 ## Other rules
 - A call launches at most one attempt, and the delay runs from the last launch. So a late call doesn't set off several backups at once.
@@ -29,7 +26,6 @@ None.
 - A request that's past its deadline at its first call launches nothing and earns no allowance. Otherwise, one with no alternatives ends as `exhausted`.
 - A failure or an unsent attempt makes the next backup due at once, even if other attempts are still running.
 - Only an attempt's first report counts, so one that has failed can't go on to win.
-- An unsent attempt prints as a failure does in an ending, such as "every alternative failed".
 - An attempt that reports at or after the deadline has ended, so it isn't canceled. Whatever it reports, it counts as having timed out.
 - An adaptive delay is read when an attempt is launched. A later change to it doesn't move a backup that's already scheduled.
 - A step's results are taken in launch order. So if a request has one name twice, the first attempt's strike can make it sick before the second's win is looked at, and that win then doesn't count.
@@ -41,7 +37,7 @@ None.
 
 The owner has accepted these limits:
 - A request can fail as `over_budget` with alternatives untried, since replacing a failure takes allowance.
-- A refund is exact for the latest `burst` + 4,096 backups launched, at least. An older one may get back less, and never more, since rule 12 forbids remembering them all.
+- A refund is exact for the latest `burst` + 4,096 backups launched, at least. An older one may get back less, and never more, since rule 13 forbids remembering them all.
 - A hedger that replaces another can't finish its requests.
 - A first attempt that a short deadline cuts off counts for as long as it ran, so it passes for a quick one and can lower an adaptive delay.
 - A slow first attempt gives no latency if it's abandoned or fails before the deadline, which can lower the delay too.
