@@ -2,15 +2,7 @@
 # Copies the demo, as a user would, and overloads it on the real clock, whose scheduler isn't the
 # tests' simulated one. However the timing falls, its figures have to match what the replicas receive.
 set -eu
-
-package=$PWD
-work=$(mktemp -d)
-trap 'rm -rf "$work"' EXIT
-
-stet new "$work/user" tool empty > /dev/null
-cd "$work/user"
-stet add "$package" acme/hedge > /dev/null
-echo '  may use Random.bytes' >> package.stet
+. test/new_program.sh
 
 # Keeps the demo down to its pretend replicas.
 sed -e 's|^import hedge|import acme/hedge|' -e '/^\/\/ Most reads take/,$d' \

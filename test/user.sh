@@ -2,15 +2,7 @@
 # Adds the package to a new program, as a user would. The README's examples have to print what their
 # comments say, and code that could get around a rule mustn't compile.
 set -eu
-
-package=$PWD
-work=$(mktemp -d)
-trap 'rm -rf "$work"' EXIT
-
-stet new "$work/user" tool empty > /dev/null
-cd "$work/user"
-stet add "$package" acme/hedge > /dev/null
-echo '  may use Random.bytes' >> package.stet
+. test/new_program.sh
 
 # Runs the README's example with that number, and compares what it prints with standard input.
 example() {
