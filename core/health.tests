@@ -1,4 +1,4 @@
-fn at(ms: Int) -> MonotonicTime { MonotonicTime.distant_past() + ms * 1ms }
+import ../test/runs { at }
 
 fn health_with(strike_limit: StrikeLimit, rest: Rest = 1s) -> Health {
   Health(Policy { strike_limit, rest })

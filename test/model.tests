@@ -5,9 +5,13 @@ import hedge {
   Adaptive, Attempt, Delay, Ending, Hedger, Outcome, Percentile, Request, Share, Steering, Step,
 }
 import random
+import ./runs { at, told_next }
 
 const window = 5
 const min_samples = 2
+
+// A request has up to six alternatives, which the model's words give by position.
+const positions: List<Text> = ["0", "1", "2", "3", "4", "5"]
 
 // With no percentile, the delay is fixed. With one, `delay` is the maximum.
 data Settings {
@@ -248,19 +252,11 @@ fn Model.call(edit self, edit request: ModelRequest, time: Int, reply: (Int, Sta
   Answer { next: "call at {min(wake, request.deadline)}" }
 }
 
-fn at(ms: Int) -> MonotonicTime { MonotonicTime.distant_past() + ms * 1ms }
-
 fn answer_of(step: Step) -> Answer {
   Answer {
     launch: step.launch.map(attempt => Int(attempt.index)),
     cancel: step.cancel.map(attempt => Int(attempt.index)),
-    next: match step.next {
-      :call_at(time) => "call at {(time - at(0)).ms()}"
-      :settled(:won(attempt)) => "{attempt.index} won"
-      :settled(:failed(reason)) => "{reason}"
-      :settled(:timed_out) => "timed out"
-      :already_settled => "already settled"
-    },
+    next: told_next(step.next, positions),
   }
 }
 

@@ -1,9 +1,36 @@
 // Helpers that play requests as a user would, and put their steps into words. Times are in
 // milliseconds.
 
-import hedge { Attempt, Delay, Hedger, Outcome, Request, Rest, Share, Steering, Step, StrikeLimit }
+import hedge {
+  Attempt, Delay, Hedger, Next, Outcome, Request, Rest, Share, Steering, Step, StrikeLimit,
+}
 
+// Time 0 is well after the earliest time that there is, so that a test can go back before it.
 pub fn at(ms: Int) -> MonotonicTime { MonotonicTime.distant_past() + 1h + ms * 1ms }
+
+// This keeps any fraction, so a time that's a microsecond off doesn't match.
+fn in_ms(time: MonotonicTime) -> F64 { F64((time - at(0)).micros()) / 1000.0 }
+
+// Puts a step into words, such as "launch B, call at 20". `names` has one for each position.
+pub fn told(step: Step, names: [Text] = ["A", "B", "C"]) -> Text {
+  var parts = List<Text>()
+  if step.launch is some(attempt) { parts.push("launch {names[attempt.index]}") }
+  for attempt in step.cancel { parts.push("cancel {names[attempt.index]}") }
+  parts.push(told_next(step.next, names))
+  parts.join(", ")
+}
+
+pub fn told_next(next: Next, names: [Text]) -> Text {
+  match next {
+    :call_at(time) => "call at {in_ms(time)}"
+    :settled(:won(attempt)) => "{names[attempt.index]} won"
+    :settled(:failed(reason)) => "{reason}"
+    :settled(:timed_out) => "timed out"
+    :already_settled => "already settled"
+  }
+}
+
+pub fn launched(step: Step) -> Attempt { step.launch else panic("nothing was launched") }
 
 fn own_name(name: Text) -> Text { name }
 
@@ -24,23 +51,8 @@ pub fn steered(
 pub data Run { request: Request<Text>, attempts: List<Attempt> = [], told: Text = "" }
 
 pub fn Run.follow(edit self, step: Step) {
-  names = @request.alternatives
-  var parts = List<Text>()
-  if step.launch is some(attempt) {
-    @attempts.push(attempt)
-    parts.push("launch {names[attempt.index]}")
-  }
-
-  for attempt in step.cancel { parts.push("cancel {names[attempt.index]}") }
-  parts.push(match step.next {
-    :call_at(time) => "call at {(time - at(0)).ms()}"
-    :settled(:won(attempt)) => "{names[attempt.index]} won"
-    :settled(:failed(reason)) => "{reason}"
-    :settled(:timed_out) => "timed out"
-    :already_settled => "already settled"
-  })
-
-  @told = parts.join(", ")
+  if step.launch is some(attempt) { @attempts.push(attempt) }
+  @told = told(step, @request.alternatives)
 }
 
 pub fn start(
@@ -106,7 +118,7 @@ pub fn play(edit hedger: Hedger<Text>, ms: Int, east: Answer, west: Answer) -> T
 }
 
 pub fn listed(hedger: Hedger<Text>) -> Text {
-  hedger.sick().map(sick => "{sick.name} until {(sick.rest_end - at(0)).ms()}").join(", ")
+  hedger.sick().map(sick => "{sick.name} until {in_ms(sick.rest_end)}").join(", ")
 }
 
 pub const a = 0
