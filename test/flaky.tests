@@ -1,9 +1,9 @@
 // How a replica that fails only some of the time is judged. Times are in milliseconds.
 
 import hedge { Hedger, Outcome }
-import ./runs { Answer, listed, play, steered }
+import ./runs { Reply, listed, play, steered, success }
 
-const west = Answer { outcome: :succeeded, after: 10ms }
+const west = success(10ms)
 
 // Starts a request every 10 ms. East answers each 1 ms later, with a win for a "w" and otherwise a
 // failure.
@@ -15,7 +15,7 @@ fn east_goes(edit hedger: Hedger<Text>, from: Int, results: Str) {
       (Outcome.failed, "over_budget")
     }
 
-    expect play(edit hedger, from + n * 10, Answer { outcome, after: 1ms }, west) == ending
+    expect play(edit hedger, from + n * 10, Reply { outcome, after: 1ms }, west) == ending
   }
 }
 
@@ -50,7 +50,7 @@ test "a replica that fails and wins by turns is never listed" {
 test "a replica that fails four times in five is steered around" {
   var hedger = steered(share: 0.05, strike_limit: 5, rest: 10s), endings = Map<Text, Int>()
   for n in 0..30_000 {
-    east = Answer { outcome: if n % 5 == 4 { :succeeded } else { :failed }, after: 1ms }
+    east = Reply { outcome: if n % 5 == 4 { :succeeded } else { :failed }, after: 1ms }
     endings.increment(play(edit hedger, n * 100, east, west))
   }
 

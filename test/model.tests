@@ -60,7 +60,7 @@ data Model {
 }
 
 // A Step, with positions for its attempts and words for the rest.
-data Answer { launch: Int? = none, cancel: List<Int> = [], next: Text }
+data ModelStep { launch: Int? = none, cancel: List<Int> = [], next: Text }
 
 // The history as it would be if the unsent backups had never been launched.
 fn Model.counted(self) -> List<Kind> { @history.filter(kind => kind != :unsent_backup) }
@@ -161,7 +161,7 @@ fn Model.sick(self) -> List<(Text, MonotonicTime)> {
   [0, 1, 2, 3].filter_map(n => @rest_end(name_of(n)).map(time => (name_of(n), at(time))))
 }
 
-fn ModelRequest.settle(edit self, ending: Str) -> Answer {
+fn ModelRequest.settle(edit self, ending: Str) -> ModelStep {
   var cancel = List<Int>()
   for edit launch in @launches {
     if launch.status == :running {
@@ -171,10 +171,10 @@ fn ModelRequest.settle(edit self, ending: Str) -> Answer {
   }
 
   @is_settled = true
-  Answer { cancel, next: ending }
+  ModelStep { cancel, next: ending }
 }
 
-fn Model.finish(edit self, edit request: ModelRequest, ending: Str) -> Answer {
+fn Model.finish(edit self, edit request: ModelRequest, ending: Str) -> ModelStep {
   if request.launches.first() is some(first) and first.status is not :failed | :unsent {
     @samples.push(min(request.now, request.deadline) - first.time)
   }
@@ -191,8 +191,13 @@ fn Model.finish(edit self, edit request: ModelRequest, ending: Str) -> Answer {
 }
 
 // `reply` is an attempt's place in the order of launches, and how it ended.
-fn Model.call(edit self, edit request: ModelRequest, time: Int, reply: (Int, Status)?) -> Answer {
-  if request.is_settled { return Answer { next: "already settled" } }
+fn Model.call(
+  edit self,
+  edit request: ModelRequest,
+  time: Int,
+  reply: (Int, Status)?,
+) -> ModelStep {
+  if request.is_settled { return ModelStep { next: "already settled" } }
   request.now = max(request.now, time)
   if reply is some((index, status)) and request.launches[index].status == :running {
     request.launches[index].status = if request.now < request.deadline { status } else { :too_late }
@@ -234,7 +239,7 @@ fn Model.call(edit self, edit request: ModelRequest, time: Int, reply: (Int, Sta
       request.deadline
     }
 
-    return Answer { launch: index, next: "call at {min(wake, request.deadline)}" }
+    return ModelStep { launch: index, next: "call at {min(wake, request.deadline)}" }
   }
 
   if request.launches.all(launch => launch.status is :failed | :unsent) {
@@ -249,11 +254,11 @@ fn Model.call(edit self, edit request: ModelRequest, time: Int, reply: (Int, Sta
     request.deadline
   }
 
-  Answer { next: "call at {min(wake, request.deadline)}" }
+  ModelStep { next: "call at {min(wake, request.deadline)}" }
 }
 
-fn answer_of(step: Step) -> Answer {
-  Answer {
+fn model_step(step: Step) -> ModelStep {
+  ModelStep {
     launch: step.launch.map(attempt => Int(attempt.index)),
     cancel: step.cancel.map(attempt => Int(attempt.index)),
     next: told_next(step.next, positions),
@@ -290,9 +295,9 @@ type Pair {
   ending: Ending? = none,
 }
 
-// Makes random calls on both, mostly about the newest requests, and returns the answers and the
+// Makes random calls on both, mostly about the newest requests, and returns the steps and the
 // model.
-fn compare(seed: u32, is_steered: Bool, has_unsent: Bool) -> (List<Answer>, Model) {
+fn compare(seed: u32, is_steered: Bool, has_unsent: Bool) -> (List<ModelStep>, Model) {
   var rng = random.new(seed)
   var settings = Settings {
     share_percent: max(rng.below(100), rng.below(100)),
@@ -309,7 +314,7 @@ fn compare(seed: u32, is_steered: Bool, has_unsent: Bool) -> (List<Answer>, Mode
   if rng.below(2) == 0 { settings.min_delay = rng.below(settings.delay + 1) }
 
   var hedger = hedger_for(settings), model = Model { settings }
-  var pairs = List<Pair>(), answers = List<Answer>(), clock = 10
+  var pairs = List<Pair>(), steps = List<ModelStep>(), clock = 10
   for _ in 0..300 {
     clock += rng.below(3)
     if pairs.is_empty() or rng.below(6) == 0 {
@@ -327,7 +332,7 @@ fn compare(seed: u32, is_steered: Bool, has_unsent: Bool) -> (List<Answer>, Mode
       (
         pair.request.abandon(),
         if pair.model.is_settled {
-          Answer { next: "already settled" }
+          ModelStep { next: "already settled" }
         } else {
           pair.model.settle("abandoned")
         },
@@ -350,7 +355,7 @@ fn compare(seed: u32, is_steered: Bool, has_unsent: Bool) -> (List<Answer>, Mode
     }
 
     if step.next is :settled(ending) { pair.ending = ending }
-    expect answer_of(step) == expected
+    expect model_step(step) == expected
     expect pair.request.alternatives == pair.model.alternatives
     expect pair.request.ending() == pair.ending
     expect hedger.delay() == model.delay() * 1ms
@@ -359,10 +364,10 @@ fn compare(seed: u32, is_steered: Bool, has_unsent: Bool) -> (List<Answer>, Mode
     expect hedger.backups() == model.history.count(kind => kind == :backup)
     expect hedger.sick().map(sick => (sick.name, sick.rest_end)) == model.sick()
     if step.launch is some(attempt) { pair.attempts.push(attempt) }
-    answers.push(expected)
+    steps.push(expected)
   }
 
-  (answers, model)
+  (steps, model)
 }
 
 test "the hedger agrees with the model" (seed: u32) {
@@ -380,14 +385,14 @@ test "a hedger agrees with the model when attempts are unsent" (seed: u32, is_st
 test "the random calls reach every ending, and cancel several attempts at once" {
   is_steered = each(false, true)
   has_unsent = each(false, true)
-  var answers = List<Answer>()
-  for seed in 0..20 { answers.append(compare(u32(seed), is_steered, has_unsent).0) }
+  var steps = List<ModelStep>()
+  for seed in 0..20 { steps.append(compare(u32(seed), is_steered, has_unsent).0) }
   for ending in ["0 won", "2 won", "exhausted", "over_budget", "abandoned", "timed out"] {
-    expect answers.any(answer => answer.next == ending)
+    expect steps.any(step => step.next == ending)
   }
 
-  expect answers.any(answer => answer.cancel.size >= 3)
-  expect answers.any(answer => not answer.cancel.is_sorted()) == is_steered
+  expect steps.any(step => step.cancel.size >= 3)
+  expect steps.any(step => not step.cancel.is_sorted()) == is_steered
 }
 
 test "the random calls make names sick, try them and cure them" {

@@ -88,33 +88,36 @@ pub fn quick(
   run
 }
 
-// How a replica answers, and how long it takes to.
-pub data Answer { outcome: Outcome, after: Duration }
+// How a replica replies, and how long it takes to.
+pub data Reply { outcome: Outcome, after: Duration }
 
-// Plays a request for east and west to its end, and returns that in words. A reply that's due with
-// the timer is reported first.
-pub fn play(edit hedger: Hedger<Text>, ms: Int, east: Answer, west: Answer) -> Text {
-  var run = Run { request: hedger.open(["east", "west"], at(ms + 1000)) }
+pub fn success(after: Duration) -> Reply { Reply { outcome: :succeeded, after } }
+
+pub fn failure(after: Duration) -> Reply { Reply { outcome: :failed, after } }
+
+// Plays a request for east and west, with a timeout of 1,000, and returns its ending in words. A
+// reply that's due with the timer is reported first.
+pub fn play(edit hedger: Hedger<Text>, ms: Int, east: Reply, west: Reply) -> Text {
+  var request = hedger.open(["east", "west"], at(ms + 1000))
   var now = at(ms), replies = List<(MonotonicTime, Attempt, Outcome)>()
-  var step = hedger.poll(edit run.request, now)
+  var step = hedger.poll(edit request, now)
   while step.next is :call_at(wake) {
     if step.launch is some(attempt) {
-      answer = if attempt.index == 0 { east } else { west }
-      replies.push((now + answer.after, attempt, answer.outcome))
+      reply = if attempt.index == 0 { east } else { west }
+      replies.push((now + reply.after, attempt, reply.outcome))
     }
 
     if replies.find_min_by(reply => reply.0) is some(next) and replies[next].0 <= wake {
       (time, attempt, outcome) = replies.remove(next)
       now = time
-      step = hedger.report(edit run.request, attempt, outcome, now)
+      step = hedger.report(edit request, attempt, outcome, now)
     } else {
       now = wake
-      step = hedger.poll(edit run.request, now)
+      step = hedger.poll(edit request, now)
     }
   }
 
-  run.follow(Step { next: step.next })
-  run.told
+  told_next(step.next, request.alternatives)
 }
 
 pub fn listed(hedger: Hedger<Text>) -> Text {
