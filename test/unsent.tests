@@ -15,7 +15,7 @@ fn figures(hedger: Hedger<Text>) -> (Int, Int, Int) {
   (hedger.attempts(), hedger.backups(), hedger.allowance())
 }
 
-test "case 1: an unsent backup pays for its replacement, and isn't canceled" {
+test "an unsent backup pays for its replacement, and isn't canceled" {
   var hedger = plain(), run = start(edit hedger, 0)
   run.poll(edit hedger, 20)
   expect run.told == "launch B, call at 40"
@@ -25,7 +25,7 @@ test "case 1: an unsent backup pays for its replacement, and isn't canceled" {
   expect run.told == "cancel C, A won"
 }
 
-test "case 2: the allowance comes back once, and the attempt can't go on to win" {
+test "an unsent backup's allowance comes back once, and it can't go on to win" {
   var hedger = plain(), run = start(edit hedger, 0, names: ["A", "B"])
   run.poll(edit hedger, 20)
   for (outcome, ms) in [(Outcome.unsent, 21), (Outcome.unsent, 22), (Outcome.succeeded, 23)] {
@@ -34,7 +34,7 @@ test "case 2: the allowance comes back once, and the attempt can't go on to win"
   }
 }
 
-test "case 3: another request may use the allowance" {
+test "another request may use an unsent backup's allowance" {
   var hedger = plain(share: 0.25)
   var runs = List.filled_by(3, _ => start(edit hedger, 0, names: ["A", "B"]))
   runs[0].poll(edit hedger, 20)
@@ -45,7 +45,7 @@ test "case 3: another request may use the allowance" {
   expect runs[1].told == "launch B, call at 100" and figures(hedger) == (4, 1, 0)
 }
 
-test "case 4: an unsent first attempt stays in the figures, and earns no strike" {
+test "an unsent first attempt stays in the figures, and earns no strike" {
   var hedger = steered(share: 0.5)
   expect quick(edit hedger, 0, :unsent).told == "launch B, call at 21"
   expect figures(hedger) == (2, 1, 0) and listed(hedger) == ""
@@ -55,7 +55,7 @@ test "case 4: an unsent first attempt stays in the figures, and earns no strike"
   expect figures(strict) == (1, 0, 0) and listed(strict) == ""
 }
 
-test "case 5: unsent attempts use up their alternatives" {
+test "unsent attempts use up their alternatives" {
   var hedger = plain(), run = quick(edit hedger, 0, :failed)
   expect run.told == "launch B, call at 21"
   run.report(edit hedger, b, :unsent, 2)
@@ -64,7 +64,7 @@ test "case 5: unsent attempts use up their alternatives" {
   expect run.told == "exhausted" and figures(hedger) == (1, 0, 1)
 }
 
-test "case 6: unsent doesn't count once the request has settled" {
+test "unsent doesn't count once the request has settled" {
   var hedger = plain(), run = start(edit hedger, 0)
   run.poll(edit hedger, 20)
   run.report(edit hedger, a, :succeeded, 25)
@@ -73,14 +73,14 @@ test "case 6: unsent doesn't count once the request has settled" {
   expect run.told == "already settled" and figures(hedger) == (2, 1, 0)
 }
 
-test "case 6: unsent doesn't count at the deadline" {
+test "unsent doesn't count at the deadline" {
   var hedger = plain(), run = start(edit hedger, 0)
   run.poll(edit hedger, 20)
   run.report(edit hedger, b, :unsent, 100)
   expect run.told == "cancel A, timed out" and figures(hedger) == (2, 1, 0)
 }
 
-test "case 7: an unsent first attempt gives no latency" {
+test "an unsent first attempt gives no latency" {
   adaptive = Adaptive { percentile: 100, max_delay: 50ms, min_samples: 1 }
   var hedger = Hedger<Text>(:adaptive(adaptive), share: 0.5, burst: 10)
   var run = quick(edit hedger, 0, :unsent)
@@ -106,7 +106,7 @@ test "an unsent backup earns no strike at the timeout, unless it's reported too 
   expect listed(hedger) == sick
 }
 
-test "an unsent attempt doesn't clear its name's strikes" {
+test "an unsent attempt neither adds a strike nor takes one away" {
   var hedger = steered(strike_limit: 2)
   _ = quick(edit hedger, 0, :failed)
   _ = quick(edit hedger, 10, :unsent)
