@@ -1,11 +1,11 @@
 // A request's life: what's launched and when, how it ends, and what's refused. Times are in
 // milliseconds.
 
-import ./test/runs { at, launched, told }
+import ./test/runs { at, launched, start_east_west, told }
 
 // A hedger that waits 10 ms, and has saved up that many backups. Each new request earns one more.
-fn hedger_with(saved: Int, delay: Duration = 10ms) -> Hedger<Text> {
-  var hedger = Hedger<Text>(:fixed(delay), share: 0.5, burst: 100)
+fn hedger_with(saved: Int, delay: Duration = 10ms, burst: u32 = 100) -> Hedger<Text> {
+  var hedger = Hedger<Text>(:fixed(delay), share: 0.5, burst: burst)
   for _ in 0..saved { hedger.earn_a_backup() }
   hedger
 }
@@ -44,6 +44,17 @@ test "a request that's already past its deadline launches nothing, and earns not
 test "a request with no alternatives fails" {
   var hedger = hedger_with(0), request = hedger.open([], at(1000))
   expect told(hedger.poll(edit request, at(0))) == "exhausted"
+}
+
+test "a request that ends before it launches anything costs and earns nothing" {
+  var hedger = hedger_with(0, delay: 20ms, burst: 10)
+  var abandoned = hedger.open(["east", "west"], at(1000)), empty = hedger.open([], at(1000))
+  expect told(abandoned.abandon()) == "abandoned"
+  expect told(hedger.poll(edit abandoned, at(0))) == "already settled"
+
+  // The deadline comes before the lack of alternatives.
+  expect told(hedger.poll(edit empty, at(1000))) == "timed out"
+  expect hedger.attempts() == 0 and hedger.allowance() == 0
 }
 
 test "a refused backup is considered less and less often, and launched once there's allowance" {
@@ -95,6 +106,18 @@ test "each setting's type takes its whole range, and nothing outside it" {
   expect Percentile.of(100) is not none and Percentile.of(100.001) is none
   expect Wait.of(0s) is not none and Wait.of(-1us) is none
   expect SampleCount.of(1) is not none and SampleCount.of(0) is none
+}
+
+test "a share can be made from millionths" {
+  var hedger = Hedger<Text>(:fixed(20ms), Share.units(50_000), burst: 10)
+  for _ in 0..18 { _ = start_east_west(edit hedger, 0) }
+  expect hedger.allowance() == 0
+
+  var run = start_east_west(edit hedger, 0)
+  expect hedger.allowance() == 1
+  run.poll(edit hedger, 20)
+  expect run.told == "launch west, call at 1000"
+  expect hedger.attempts() == 20 and hedger.backups() == 1 and hedger.allowance() == 0
 }
 
 unique type Connection { host: Text }

@@ -59,6 +59,15 @@ test "a read that gets no value says why" with Hedging = Hedger<Text>(:fixed(10m
   }
 }
 
+test "a read with no replicas or no time sends nothing"
+    with Hedging = Hedger<Text>(:fixed(20ms), share: 0, burst: 10) {
+  no_replicas = hedged_read([], "k", 1s) catch ReadFailed(e) { "{e}" }
+  no_time = hedged_read(["quick"], "k", 0s) catch ReadFailed(e) { "{e}" }
+  expect no_replicas == "no value was read: every alternative failed"
+  expect no_time == "no value was read: the deadline passed"
+  expect figures() == (0, 0, 0) and Replicas.read.calls.is_empty()
+}
+
 test "a slow replica has until the read's own timeout"
     with Hedging = Hedger<Text>(:fixed(20s), share: 0.5, burst: 10) {
   sim.set_max_delay(0ms)

@@ -2,7 +2,7 @@
 
 import hedge { Adaptive, Hedger, Outcome }
 import random
-import ./runs { a, b, play, quick, start, steered, success }
+import ./runs { a, b, play, quick, start, start_east_west, steered, success }
 
 fn adaptive(options: Adaptive) -> Hedger<Text> {
   Hedger<Text>(:adaptive(options), share: 0.5, burst: 10)
@@ -78,6 +78,28 @@ test "the delay is the percentile, or the minimum if that's longer" {
   expect hedger.delay() == after_40 * 1ms
 }
 
+test "by default there's no minimum, so the delay can be exactly zero" {
+  options = Adaptive { percentile: 100, max_delay: 50ms, min_samples: 1 }
+  var hedger = Hedger<Text>(:adaptive(options), share: 0, burst: 10)
+  var run = start_east_west(edit hedger, 0)
+  run.report(edit hedger, 0, :succeeded, 0)
+  expect hedger.delay() == 0s
+  expect start_east_west(edit hedger, 10).told == "launch east, call at 10"
+}
+
+test "a change to the delay moves neither the backup nor the strike of an earlier launch" {
+  options = Adaptive { percentile: 100, max_delay: 50ms, min_samples: 1 }
+  var hedger = steered(share: 0.5, delay: :adaptive(options))
+  var first = start_east_west(edit hedger, 0), second = start_east_west(edit hedger, 0)
+  var third = start_east_west(edit hedger, 0, timeout: 30)
+  first.report(edit hedger, 0, :succeeded, 7)
+  expect hedger.delay() == 7ms
+  second.poll(edit hedger, 10)
+  expect second.told == "call at 50"
+  third.poll(edit hedger, 30)
+  expect third.told == "cancel east, timed out" and hedger.sick().is_empty()
+}
+
 test "a fixed delay learns nothing" {
   var hedger = Hedger<Text>(:fixed(7ms), share: 0.5, burst: 10)
   for _ in 0..50 { reply_after(edit hedger, 100) }
@@ -101,6 +123,20 @@ test "a first attempt that times out counts up to the deadline" {
   var run = start(edit hedger, 0, timeout: 2000)
   run.poll(edit hedger, 4000)
   expect hedger.delay() == 2s
+}
+
+test "short deadlines pass for quick replies, and lower the delay as far as its minimum" {
+  usual = Adaptive { percentile: 95, max_delay: 100ms }
+  (options, delay) = each((usual, 1ms), (Adaptive { ..usual, min_delay: 5ms }, 5ms))
+  var hedger = Hedger<Text>(:adaptive(options), share: 0, burst: 10)
+  for n in 0..20 {
+    expect hedger.delay() == 100ms
+    var run = start_east_west(edit hedger, n * 10, timeout: 1)
+    run.poll(edit hedger, n * 10 + 1)
+    expect run.told == "cancel east, timed out"
+  }
+
+  expect hedger.delay() == delay
 }
 
 test "stalled attempts count, even if their own timeouts are reported before the deadline's poll" {

@@ -66,6 +66,10 @@ pub fn start(
   run
 }
 
+pub fn start_east_west(edit hedger: Hedger<Text>, ms: Int, timeout: Int = 1000) -> Run {
+  start(edit hedger, ms, timeout, ["east", "west"])
+}
+
 pub fn Run.poll(edit self, edit hedger: Hedger<Text>, ms: Int) {
   @follow(hedger.poll(edit @request, at(ms)))
 }

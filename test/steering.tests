@@ -2,7 +2,9 @@
 // milliseconds.
 
 import hedge { Adaptive, Hedger, Outcome, Rest, Steering, StrikeLimit }
-import ./runs { Reply, Run, a, at, b, c, failure, listed, play, quick, start, steered, success }
+import ./runs {
+  Reply, Run, a, at, b, c, failure, listed, play, quick, start, start_east_west, steered, success,
+}
 
 // What earns a strike.
 
@@ -143,6 +145,22 @@ test "wins aren't saved up" {
   var hedger = steered(strike_limit: 2)
   east_goes(edit hedger, 0, "wwwff")
   expect listed(hedger) == "east until 1041"
+}
+
+test "time alone takes no strike away" {
+  var hedger = steered(strike_limit: 2)
+  east_goes(edit hedger, 0, "f")
+  expect listed(hedger) == ""
+  east_goes(edit hedger, 86_400_000, "f")
+  expect listed(hedger) == "east until 86401001"
+}
+
+test "one pause in the caller can make a healthy replica sick" {
+  var hedger = steered(strike_limit: 2)
+  var runs = [50, 50, 1000].map(timeout => start_east_west(edit hedger, 0, timeout))
+  for edit run in runs { run.report(edit hedger, 0, :succeeded, 60) }
+  expect runs.map(run => run.told) == ["timed out", "timed out", "east won"]
+  expect listed(hedger) == "east until 1060"
 }
 
 test "a replica that fails and wins by turns is never listed" {
