@@ -41,7 +41,7 @@ fn main() {
 }
 ```
 
-For real calls, start from [demo/main.stet](demo/main.stet), where 100 tasks share a hedger and read from replicas that sometimes stall. Build it with `stet build demo/main.stet -o tmp/demo`, and run `tmp/demo`. Making about 4% of the attempts backups cuts its 99th percentile from 200 ms to about 30. Then it takes a replica down, and steering cuts the failed reads from about 29% to under 1%.
+For real calls, copy [demo/reads.stet](demo/reads.stet). In the demo, 100 tasks share a hedger and read from replicas that sometimes stall. Build it with `stet build demo/main.stet -o tmp/demo`, and run `tmp/demo`. Making about 4% of the attempts backups cuts its 99th percentile from 200 ms to about 30. Then it takes a replica down, and steering cuts the failed reads from about 29% to under 1%.
 
 **Send each attempt as soon as you're told to launch it, with no wait in between,** as the demo does. It's already counted, and a first attempt earns allowance even if you never send it. If you hand it to another task, a read that's canceled meanwhile pays for backups without having sent anything.
 

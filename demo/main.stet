@@ -1,125 +1,16 @@
 // Reads from three pretend replicas, first without backups and then with them, and prints how long
 // the reads took. Then it takes one replica down, and prints how many reads fail without steering
-// and with it. To hedge calls of your own, copy `hedged_read` and its helpers, and replace
-// Replicas.
+// and with it. The code that hedges the reads is in reads.stet.
 
-import hedge {
-  Adaptive, Attempt, Ending, Hedger, Request, Share, Steering, Step, WrongHedger, WrongRequest,
-}
-import tasks { Notify }
+import hedge { Adaptive, Hedger, Share, Steering }
+import tasks
+import ./reads { Hedging, ReadFailed, Replicas, hedged_read }
 
 const clients = 100
 const reads_per_client = 30
+const timeout = 2s
 const hosts: List<Text> = ["east", "west", "north"]
 const delay: hedge.Delay = :adaptive(Adaptive { percentile: 95, max_delay: 50ms })
-
-// Every task uses the same hedger, and so the same budget. Across cores, make it a `locked port`.
-shared port Hedging = Hedger<Text> { open, poll, report, attempts, backups, delay, sick }
-
-// A call has no time limit of its own, so only its read's timeout or its caller ends a stall.
-port Replicas {
-  read(host: Str, key: Str) within forever -> value(Text) | down
-}
-
-data ReadFailed { ending: Ending }
-
-ReadFailed is Shown {
-  fn text(self) -> Text { "no value was read: {@ending}" }
-}
-
-// Returns the first value that a replica gives.
-//
-// The hedger counts an attempt as soon as it says to launch it, and a first attempt earns allowance
-// even if it's then reported as unsent. So the task that's told to launch an attempt sends it, with
-// no wait in between. If it were handed to another task, a cancel or a win could get there first.
-fn hedged_read(replicas: [Text], key: Str, timeout: Duration) -> Text {
-  request = Hedging.open(replicas, Clock.monotonic() + timeout)
-  alarm_set = Notify.new()
-  with Reading = Progress { request, alarm_set } {
-    // A full pool would have no task left to notice the deadline.
-    tasks.workers(
-      max_tasks: tasks.unlimited,
-      () => wait_for_alarm(alarm_set),
-      _ => take_turn(replicas, key),
-    )
-
-    Reading.finish()
-  }
-}
-
-// Gives one task a turn each time that the hedger has asked to be called.
-fn wait_for_alarm(alarm_set: Notify) -> tasks.Next<()> {
-  while tasks.may_wait() {
-    time_left = Reading.alarm() - Clock.monotonic()
-    if time_left <= 0s {
-      Reading.clear_alarm()
-      return :ok(())
-    }
-
-    _ = alarm_set.wait(time_left)
-  }
-
-  :done
-}
-
-// Polls the request, and sends what that launches, and then its replacement if it fails. A canceled
-// task can't send anything, and its failure isn't the replica's, so it tells the hedger nothing.
-fn take_turn(replicas: [Text], key: Str) {
-  if tasks.is_canceled() { return }
-  var step = Reading.poll() catch e { panic("{e}") }
-  while step.launch is some(attempt) {
-    reply = Replicas.read(replicas[attempt.index], key)
-    if tasks.is_canceled() { return }
-    value = if reply is :value(text) { some(text) } else { none }
-    step = Reading.report(attempt, value) catch e { panic("{e}") }
-  }
-
-  // Only the step that settles a request cancels anything, and it cancels all that's running.
-  if step.next is :settled(_) { tasks.cancel_siblings() }
-}
-
-// What one read's tasks share. `alarm_time` is when to poll next.
-shared port Reading = Progress { alarm, clear_alarm, poll, report, finish }
-
-type Progress {
-  request: Request<Text>,
-  alarm_set: Notify,
-  alarm_time: MonotonicTime = MonotonicTime.distant_past(),
-  value: Text? = none,
-}
-
-fn Progress.alarm(self) -> MonotonicTime { @alarm_time }
-
-fn Progress.clear_alarm(edit self) { @alarm_time = MonotonicTime.distant_future() }
-
-fn Progress.poll(edit self) -> Step fails WrongHedger {
-  step = Hedging.poll(edit @request, Clock.monotonic())
-  @set_alarm(step)
-  step
-}
-
-fn Progress.report(edit self, attempt: Attempt, take value: Text?) -> Step
-    fails WrongHedger | WrongRequest {
-  outcome: hedge.Outcome = if value is none { :failed } else { :succeeded }
-  step = Hedging.report(edit @request, attempt, outcome, Clock.monotonic())
-  if step.next is :settled(:won(_)) { @value = value }
-  @set_alarm(step)
-  step
-}
-
-fn Progress.set_alarm(edit self, step: Step) {
-  if step.next is :call_at(time) {
-    @alarm_time = time
-    @alarm_set.wake_all()
-  }
-}
-
-// Returns the winner's value. If the request hasn't settled, its caller has given up.
-fn Progress.finish(edit self) -> Text fails ReadFailed {
-  _ = @request.abandon()
-  ending = @request.ending() else panic("an abandoned request has ended")
-  @value else fail ReadFailed { ending }
-}
 
 // Most reads take 5 to 15 ms, but one in forty stalls. A host that's down refuses them all.
 type StallingReplicas { down: Text? = none }
@@ -132,20 +23,25 @@ StallingReplicas is Replicas {
   }
 }
 
-// Returns how long each read took, shortest first.
-fn time_reads() -> List<Duration> {
-  by_client = tasks.map_index(clients, client => List.filled_by(reads_per_client, n => {
-    start = Clock.monotonic()
-    _ = hedged_read(hosts, "key {client}/{n}", timeout: 2s)
-    Clock.monotonic() - start
-  }))
+// Has all the clients make their reads at once, and returns what `measure` gives for each. That's
+// passed a key, and a turn that goes up by one from each client and each read to the next.
+fn run_clients<R: Owned + Copy, E>(measure: fn(Str, Int) -> R fails E) -> List<R> {
+  by_client = tasks.map_index(clients, client => {
+    List.filled_by(reads_per_client, n => measure("key {client}/{n}", client + n))
+  })
 
-  by_client.flat_map(times => times).sorted()
+  by_client.flat_map(results => results)
 }
 
-fn compare(title: Str, share: Share) {
+fn time_read(key: Str) -> Duration {
+  start = Clock.monotonic()
+  _ = hedged_read(hosts, key, timeout)
+  Clock.monotonic() - start
+}
+
+fn print_latencies(title: Str, share: Share) {
   with Hedging = Hedger<Text>(delay, share, burst: 20), Replicas = StallingReplicas {} {
-    times = time_reads()
+    times = run_clients((key, _) => time_read(key)).sorted()
     Console.print(
       "{title}: median {times[times.size / 2].ms()} ms, 99th percentile {times[times.size * 99 / 100].ms()} ms"
     )
@@ -153,20 +49,17 @@ fn compare(title: Str, share: Share) {
   }
 }
 
-// Returns how many reads got no value. They take turns at which replica they prefer.
-fn count_failures() -> Int {
-  by_client = tasks.map_index(clients, client => List.filled_by(reads_per_client, n => {
-    replicas = List.filled_by(hosts.size, i => hosts[(client + n + i) % hosts.size])
-    some(hedged_read(replicas, "key {client}/{n}", timeout: 2s)) catch ReadFailed(_) { none }
-  }))
-
-  by_client.sum(values => values.count(value => value is none))
+// The reads take turns at which replica they prefer.
+fn try_read(key: Str, turn: Int) -> Text? {
+  replicas = List.filled_by(hosts.size, i => hosts[(turn + i) % hosts.size])
+  some(hedged_read(replicas, key, timeout)) catch ReadFailed(_) { none }
 }
 
-fn compare_outage(title: Str, steering: Steering<Text>?) {
+fn print_failures(title: Str, steering: Steering<Text>?) {
   with Hedging = Hedger<Text>(delay, share: 0.05, burst: 20, steering: steering),
       Replicas = StallingReplicas { down: "east" } {
-    Console.print("{title}: {count_failures()} of {clients * reads_per_client} reads failed")
+    values = run_clients(try_read)
+    Console.print("{title}: {values.count(value => value is none)} of {values.size} reads failed")
     for sick in Hedging.sick() {
       Console.print(
         "  {sick.name} is sick, and rests for {max(sick.rest_end - Clock.monotonic(), 0s).ms()} ms more"
@@ -178,10 +71,10 @@ fn compare_outage(title: Str, steering: Steering<Text>?) {
 fn host_name(host: Text) -> Text { host }
 
 fn main() {
-  compare("No backups", share: 0)
-  compare("Up to 10% backups", share: 0.1)
-  compare_outage("East is down, no steering", none)
-  compare_outage("East is down, with steering", Steering {
+  print_latencies("No backups", share: 0)
+  print_latencies("Up to 10% backups", share: 0.1)
+  print_failures("East is down, no steering", none)
+  print_failures("East is down, with steering", Steering {
     strike_limit: 5,
     rest: 1s,
     name_of: host_name,

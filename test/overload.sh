@@ -1,14 +1,19 @@
 #!/bin/sh
-# Copies the demo, as a user would, and overloads it on the real clock, whose scheduler isn't the
-# tests' simulated one. However the timing falls, its figures have to match what the replicas receive.
+# Copies the demo's reads.stet, as a user would, and overloads it on the real clock, whose scheduler
+# isn't the tests' simulated one. However the timing falls, its figures have to match what the
+# replicas receive.
 set -eu
 . test/new_program.sh
 
-# Keeps the demo down to its pretend replicas.
-sed -e 's|^import hedge|import acme/hedge|' -e '/^\/\/ Most reads take/,$d' \
-  "$package/demo/main.stet" > src/main.stet
+sed 's|^import hedge|import acme/hedge|' "$package/demo/reads.stet" > src/reads.stet
 
-cat >> src/main.stet <<'END'
+cat > src/main.stet <<'END'
+import acme/hedge { Hedger }
+import tasks
+import ./reads { Hedging, ReadFailed, Replicas, hedged_read }
+
+const hosts: List<Text> = ["east", "west", "north"]
+
 shared port Received = Inbox { add, counts }
 
 type Inbox { calls: Int = 0, keys: Set<Text> = Set() }
