@@ -12,6 +12,7 @@ must only panic explicitly
 
 import clock
 import ./core/budget { Budget }
+import ./core/contract { Report, State }
 import ./core/delay as delays { Pacer }
 import ./core/health { Health, Policy }
 import ./core/latencies
@@ -181,57 +182,15 @@ pub fn Hedger.open(edit self, take alternatives: List<T>, deadline: MonotonicTim
 // allow(repeated-copy): the demo calls this from a shared method, which copies no request.
 pub fn Hedger.poll(edit self, edit request: Request<T>, now: MonotonicTime) -> Step
     fails WrongHedger {
-  spec before = old request.race
+  spec before = (old self).state(old request)
 
-  claim identical(request.alternatives, old request.alternatives)
-  claim fails == (before.hedger != @tag)
+  claim fails == (before.race.hedger != @tag)
   claim if fails {
     identical(self, old self) and identical(request, old request)
   }
 
-  claim if succeeds {
-    rules.settles_once(before, request.race, result)
-      and result.next is not :settled(:won(_))
-      and rules.cancels_the_rest(before, request.race, result, reported: none)
-      and rules.ends_in_time(before, request.race, @budget, result, now)
-      and rules.launches_untried(before, request.race, result)
-      and rules.remembers_first(before, request.race, result)
-      and rules.pays_for_launch(
-        old @budget,
-        @budget,
-        result,
-        is_first: before.launched == 0,
-        unsent: none,
-      )
-      and rules.remembers_peaks(old @budget, @budget, unsent: none)
-      and rules.launches_when_due(
-        before,
-        request.race,
-        old @budget,
-        result,
-        old @delay(),
-        has_failed: false,
-        unsent: none,
-      )
-      and rules.sleeps_by_age(before, request.race, result)
-  }
-
-  claim if succeeds {
-    rules.samples_first_attempt(
-      old @pacer,
-      @pacer,
-      rules.is_first_running(before),
-      request.race,
-      result,
-    )
-  }
-
-  claim if succeeds {
-    sickness.chooses_earliest(old @health, before, request.race, result, failed: none)
-      and sickness.keeps_standings(old @health, @health, before, request.race, result, failed: none)
-      and sickness.notes_launch(@health, before, request.race, result, old @delay())
-      and rules.keeps_launch_order(before, request.race, result, reported: none)
-  }
+  claim if succeeds { contract.holds(before, @state(request), now, none, result) }
+  claim identical(request.alternatives, old request.alternatives)
 
   @check_owns(request)
   step = request.race.poll(edit @budget, edit @health, @delay(), now)
@@ -250,88 +209,29 @@ pub fn Hedger.report(
   outcome: Outcome,
   now: MonotonicTime,
 ) -> Step fails WrongHedger | WrongRequest {
-  spec before = old request.race
-  spec is_news = before.running.has(attempt)
-  spec is_counted = is_news and max(before.now, now) < before.deadline
-  spec is_unsent = is_counted and outcome == :unsent
-  spec unsent_backup = if is_unsent and attempt.index != before.first {
-    some(attempt)
-  } else {
-    none
-  }
+  spec before = (old self).state(old request)
 
-  claim identical(request.alternatives, old request.alternatives)
-  claim fails
-    == (before.hedger != @tag
-      or attempt.hedger != before.hedger
-      or attempt.request != before.id
-      or attempt.index >= before.alternatives
-      or before.untried.has(attempt.index))
-  claim (fails WrongHedger) == (before.hedger != @tag)
+  claim fails == (before.race.hedger != @tag or not rules.is_own(before.race, attempt))
+  claim (fails WrongHedger) == (before.race.hedger != @tag)
   claim if fails {
     identical(self, old self) and identical(request, old request)
   }
 
   claim if succeeds {
-    rules.settles_once(before, request.race, result)
-      and rules.first_success_wins(before, result, attempt, outcome, now)
-      and rules.cancels_the_rest(before, request.race, result, reported: attempt)
-      and rules.ends_in_time(before, request.race, @budget, result, now)
-      and rules.launches_untried(before, request.race, result)
-      and rules.remembers_first(before, request.race, result)
-      and rules.pays_for_launch(
-        old @budget,
-        @budget,
-        result,
-        is_first: before.launched == 0,
-        unsent: unsent_backup,
-      )
-      and rules.remembers_peaks(old @budget, @budget, unsent_backup)
-      and rules.launches_when_due(
-        before,
-        request.race,
-        old @budget,
-        result,
-        old @delay(),
-        has_failed: is_news and outcome != :succeeded,
-        unsent: unsent_backup,
-      )
-      and rules.sleeps_by_age(before, request.race, result)
+    contract.holds(before, @state(request), now, Report { attempt, outcome }, result)
   }
 
-  claim if succeeds {
-    is_first_failing = is_counted and attempt.index == before.first and outcome != :succeeded
-    rules.samples_first_attempt(
-      old @pacer,
-      @pacer,
-      rules.is_first_running(before) and not is_first_failing,
-      request.race,
-      result,
-    )
-  }
-
-  claim if succeeds {
-    failed = if is_counted and outcome == :failed { some(attempt) } else { none }
-    sickness.chooses_earliest(old @health, before, request.race, result, failed)
-      and sickness.keeps_standings(old @health, @health, before, request.race, result, failed)
-      and sickness.notes_launch(@health, before, request.race, result, old @delay())
-      and rules.keeps_launch_order(before, request.race, result, reported: attempt)
-  }
-
-  // No replica is blamed or cleared for what it was never sent.
-  claim if succeeds and is_unsent {
-    every name: Text {
-      was = sickness.standing(old @health, name)
-      stands = sickness.standing(@health, name)
-      stands.strikes == was.strikes and stands.changes == was.changes
-    }
-  }
+  claim identical(request.alternatives, old request.alternatives)
 
   @check_owns(request)
   if not request.race.has_launched(attempt) { fail WrongRequest { request: request.id(), attempt } }
   step = request.race.report(edit @budget, edit @health, @delay(), attempt, outcome, now)
   @learn(request.race, step)
   step
+}
+
+spec fn Hedger.state(self, request: Request<T>) -> State {
+  State { race: request.race, budget: @budget, pacer: @pacer, delay: @delay(), health: @health }
 }
 
 // Another hedger's request would get around its own budget, and spend this one.

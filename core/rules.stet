@@ -1,10 +1,11 @@
 // The rules that the hedger's calls claim to keep. Each compares a request before and after one
-// call with the step that the call returned. None of this is compiled.
+// call with the step that the call returned. contract.stet puts them together. None of this is
+// compiled.
 
 import ./budget { Budget, whole }
 import ./delay { Delay, Pacer }
 import ./latencies { Percentile, Wait }
-import ./race { Attempt, Outcome, Race, Step }
+import ./race { Attempt, Race, Step }
 
 // An ending is announced by the step that makes it, and after that nothing changes.
 pub spec fn settles_once(before: Race, after: Race, step: Step) -> Bool {
@@ -18,17 +19,18 @@ pub spec fn settles_once(before: Race, after: Race, step: Step) -> Bool {
   }
 }
 
-// An attempt wins exactly when it's running, and reports a success before the deadline.
-pub spec fn first_success_wins(
-  before: Race,
-  step: Step,
-  attempt: Attempt,
-  outcome: Outcome,
-  now: MonotonicTime,
-) -> Bool {
-  if outcome == :succeeded
-      and before.running.has(attempt)
-      and max(before.now, now) < before.deadline {
+// Whether this request launched the attempt.
+pub spec fn is_own(race: Race, attempt: Attempt) -> Bool {
+  attempt.hedger == race.hedger
+    and attempt.request == race.id
+    and attempt.index < race.alternatives
+    and not race.untried.has(attempt.index)
+}
+
+// An attempt wins exactly when it's the `winner`, which was running and has just reported a success
+// before the deadline.
+pub spec fn first_success_wins(step: Step, winner: Attempt?) -> Bool {
+  if winner is some(attempt) {
     step.next == :settled(:won(attempt))
   } else {
     step.next is not :settled(:won(_))
@@ -95,26 +97,26 @@ pub spec fn launches_untried(before: Race, after: Race, step: Step) -> Bool {
     }
 }
 
-// The credit that a call has to spend. `unsent` is the backup that it counts as unsent, if any.
-spec fn spendable(budget: Budget, unsent: Attempt?) -> Int {
-  budget.credit + if unsent is some(attempt) { budget.refund_for(attempt.backup) } else { 0 }
+// The credit that a call has to spend. `refunded` is the backup that it counts as unsent, if any.
+spec fn spendable(budget: Budget, refunded: Attempt?) -> Int {
+  budget.credit + if refunded is some(attempt) { budget.refund_for(attempt.backup) } else { 0 }
 }
 
-// An attempt is due a delay after the last launch, or once one has failed or was unsent. It's
-// launched exactly when it's due and allowed, and until then the caller is told to call when it
-// falls due.
+// An attempt is due a delay after the last launch, or once one is withdrawn, by failing or being
+// unsent. It's launched exactly when it's due and allowed, and until then the caller is told to
+// call when it falls due.
 pub spec fn launches_when_due(
   before: Race,
   after: Race,
   budget: Budget,
   step: Step,
   delay: Wait,
-  has_failed: Bool,
-  unsent: Attempt?,
+  withdrawn: Attempt?,
+  refunded: Attempt?,
 ) -> Bool {
   :call_at(time) = step.next else return true
-  due = if has_failed { after.now } else { before.due }
-  is_allowed = before.launched == 0 or spendable(budget, unsent) >= whole - budget.share.units
+  due = if withdrawn is not none { after.now } else { before.due }
+  is_allowed = before.launched == 0 or spendable(budget, refunded) >= whole - budget.share.units
   (step.launch is not none)
       == (before.launched < before.alternatives and due <= after.now and is_allowed)
     and after.due == (if step.launch is none { due } else { after.now + delay })
@@ -146,14 +148,14 @@ pub spec fn pays_for_launch(
   after: Budget,
   step: Step,
   is_first: Bool,
-  unsent: Attempt?,
+  refunded: Attempt?,
 ) -> Bool {
-  if step.launch is none and unsent is none { return identical(after, before) }
-  credit = spendable(before, unsent)
+  if step.launch is none and refunded is none { return identical(after, before) }
+  credit = spendable(before, refunded)
   cost = whole - before.share.units
   after.share == before.share
     and after.burst == before.burst
-    and after.refunded == before.refunded + Int(unsent is not none)
+    and after.refunded == before.refunded + Int(refunded is not none)
     and before.credit <= credit <= before.credit + cost
     and if step.launch is none {
       after.first_attempts == before.first_attempts
@@ -173,10 +175,10 @@ pub spec fn pays_for_launch(
 
 // The budget never forgets how high its credit has been. A refund makes it higher at every moment
 // since that backup's launch.
-pub spec fn remembers_peaks(before: Budget, after: Budget, unsent: Attempt?) -> Bool {
+pub spec fn remembers_peaks(before: Budget, after: Budget, refunded: Attempt?) -> Bool {
   every paid: Int {
     if paid <= before.paid {
-      rise = if unsent is some(attempt) and attempt.backup <= paid {
+      rise = if refunded is some(attempt) and attempt.backup <= paid {
         before.refund_for(attempt.backup)
       } else {
         0
@@ -221,11 +223,11 @@ pub spec fn is_right_delay(chosen: Delay, recent: [Wait], wait: Wait) -> Bool {
 pub spec fn samples_first_attempt(
   before: Pacer,
   after: Pacer,
-  is_first_alive: Bool,
+  is_timed: Bool,
   race: Race,
   step: Step,
 ) -> Bool {
-  if before is :adaptive(options, _) and step.next is :settled(_) and is_first_alive {
+  if before is :adaptive(options, _) and step.next is :settled(_) and is_timed {
     all = samples(before) + [min(race.now, race.deadline) - race.started]
     samples(after) == all[max(0, all.size - options.window)..]
   } else {

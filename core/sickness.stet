@@ -139,6 +139,15 @@ pub spec fn keeps_standings(
   }
 }
 
+// No replica is blamed or cleared by a call that only says that an attempt was never sent.
+pub spec fn judges_nobody(earlier: Health, later: Health) -> Bool {
+  every name: Text {
+    was = standing(earlier, name)
+    stands = standing(later, name)
+    stands.strikes == was.strikes and stands.changes == was.changes
+  }
+}
+
 pub spec fn name_at(race: Race, index: Size) -> Text? {
   if race.entrants.get(index) is some(entrant) { entrant.name } else { none }
 }
