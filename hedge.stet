@@ -95,7 +95,7 @@ pub unique type Request<T: Owned> {
   }
 
   // An attempt's index always finds the alternative that the user put there.
-  claim @race.alternatives == @alternatives.size
+  claim @race.untried.total == @alternatives.size
   claim every method { identical(@alternatives, old @alternatives) }
 
 // A request was given to a hedger that didn't open it.
@@ -154,7 +154,7 @@ pub fn Hedger.open(edit self, take alternatives: List<T>, deadline: MonotonicTim
     result.race.untried.has(index) == (index < (old alternatives).size)
   }
 
-  claim result.race.alternatives == (old alternatives).size and result.race.deadline == deadline
+  claim result.race.untried.total == (old alternatives).size and result.race.deadline == deadline
   claim identical(result.alternatives, old alternatives)
   claim result.race.now == MonotonicTime.distant_past()
   claim identical(@budget, old @budget) and identical(@pacer, old @pacer)

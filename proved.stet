@@ -415,7 +415,7 @@ pub fn until_sick(edit health: Health, name: Str, news: [News]) -> List<Int> {
   spec var worst = 0  // Where the stretch that its strikes come from begins.
   for item in news {
     invariant health.policy == policy
-    invariant sickness.standing(health, name).changes == era
+    invariant sickness.standing(health, name).era == era
       and sickness.standing(health, name).rest_end is none
     invariant if policy is some(chosen) {
       strikes = sickness.standing(health, name).strikes
@@ -475,8 +475,7 @@ pub fn while_sick(
   era = hedger.health.record(name).era
   var times = List<MonotonicTime>()
   for call in calls {
-    invariant hedger.health.policy == policy
-      and sickness.standing(hedger.health, name).changes == era
+    invariant hedger.health.policy == policy and sickness.standing(hedger.health, name).era == era
     invariant if before.rest_end is some(rest_end) and policy is some(chosen) {
       sickness.standing(hedger.health, name).rest_end is some(latest)
         and latest >= (if times.last() is some(last) { last + chosen.rest } else { rest_end })

@@ -32,7 +32,7 @@ pub fn Health.is_resting(self, name: Str, now: MonotonicTime) -> Bool {
 
 // Takes in a launch, and returns the era that its result has to be given with.
 pub fn Health.launch(edit self, name: Str, now: MonotonicTime) -> Size {
-  claim result == standing(self, name).changes and @policy == old @policy
+  claim result == standing(self, name).era and @policy == old @policy
   claim every any_name: Text {
     before = standing(old self, any_name)
     standing(self, any_name)

@@ -75,7 +75,6 @@ pub data Entrant {
 pub type Race {
   pub readonly hedger: Int,
   pub readonly id: Int,
-  pub readonly alternatives: Size,
   pub readonly deadline: MonotonicTime,
 
   // One for each alternative, or none at all if the hedger doesn't steer.
@@ -100,16 +99,16 @@ pub type Race {
   pub readonly started: MonotonicTime = MonotonicTime.distant_past(),
   pub readonly due: MonotonicTime = MonotonicTime.distant_past(),
 }
-  claim @untried.size == @alternatives and @launched + @untried.count() == @alternatives
+  claim @launched + @untried.count() == @untried.total
   claim if @launched == 0 {
-    every index: Size { @untried.has(index) == (index < @alternatives) }
+    every index: Size { @untried.has(index) == (index < @untried.total) }
   } else {
-    @first < @alternatives and not @untried.has(@first)
+    @first < @untried.total and not @untried.has(@first)
   }
   claim every attempt in @running {
     attempt.hedger == @hedger
       and attempt.request == @id
-      and attempt.index < @alternatives
+      and attempt.index < @untried.total
       and not @untried.has(attempt.index)
       and (attempt.backup == 0) == (attempt.index == @first)
   }
@@ -126,7 +125,7 @@ pub fn Race.new(
   take entrants: List<Entrant>,
   deadline: MonotonicTime,
 ) -> Race {
-  Race { hedger, id, alternatives, deadline, entrants, untried: Untried(alternatives) }
+  Race { hedger, id, deadline, entrants, untried: Untried(alternatives) }
 }
 
 // Brings the race up to `now`. If it launches an attempt, the next one is due `delay` later.
@@ -146,7 +145,7 @@ pub fn Race.poll(
 
   launch = @launch_if_due(edit budget, edit health, delay)
   if @running.is_empty() {
-    return @settle(:failed(if @launched == @alternatives { :exhausted } else { :over_budget }))
+    return @settle(:failed(if @launched == @untried.total { :exhausted } else { :over_budget }))
   }
 
   Step { launch, next: :call_at(@wake_time(has_just_launched: launch is not none)) }
@@ -198,7 +197,7 @@ pub fn Race.abandon(edit self) -> Step {
 pub fn Race.has_launched(self, attempt: Attempt) -> Bool {
   attempt.hedger == @hedger
     and attempt.request == @id
-    and attempt.index < @alternatives
+    and attempt.index < @untried.total
     and not @untried.has(attempt.index)
 }
 
@@ -222,7 +221,7 @@ fn Race.launch_if_due(
 ) -> Attempt? {
   proved require @ending is none and @now < @deadline
 
-  if @launched == @alternatives or @now < @due { return none }
+  if @launched == @untried.total or @now < @due { return none }
   if @launched > 0 and not budget.try_backup() { return none }
 
   index = @untried.choose(position => is_resting(@entrants, health, position, @now))
@@ -271,7 +270,7 @@ fn Race.judge_running(self, edit health: Health, winner: Attempt?) {
 }
 
 fn Race.wake_time(self, has_just_launched: Bool) -> MonotonicTime {
-  if @launched == @alternatives { return @deadline }
+  if @launched == @untried.total { return @deadline }
   if has_just_launched or @now < @due { return min(@due, @deadline) }
 
   // The budget refused a backup. Allowance comes from other requests, so there's no telling when.

@@ -23,7 +23,7 @@ pub spec fn settles_once(before: Race, after: Race, step: Step) -> Bool {
 pub spec fn is_own(race: Race, attempt: Attempt) -> Bool {
   attempt.hedger == race.hedger
     and attempt.request == race.id
-    and attempt.index < race.alternatives
+    and attempt.index < race.untried.total
     and not race.untried.has(attempt.index)
 }
 
@@ -70,8 +70,8 @@ pub spec fn ends_in_time(
         and after.now <= time <= after.deadline
         and (time > after.now or step.launch is not none)
       :settled(:failed(reason)) => step.cancel.is_empty() and match reason {
-        :exhausted => after.launched == after.alternatives
-        :over_budget => after.launched < after.alternatives and budget.allowance() == 0
+        :exhausted => after.launched == after.untried.total
+        :over_budget => after.launched < after.untried.total and budget.allowance() == 0
         :abandoned => false
       }
       else => true
@@ -82,12 +82,12 @@ pub spec fn ends_in_time(
 pub spec fn launches_untried(before: Race, after: Race, step: Step) -> Bool {
   after.hedger == before.hedger
     and after.id == before.id
-    and after.alternatives == before.alternatives
+    and after.untried.total == before.untried.total
     and if step.launch is some(attempt) {
       attempt.hedger == before.hedger
         and attempt.request == before.id
         and before.untried.has(attempt.index)
-        and attempt.index < before.alternatives
+        and attempt.index < before.untried.total
         and after.launched == before.launched + 1
         and every index: Size {
           after.untried.has(index) == (index != attempt.index and before.untried.has(index))
@@ -118,9 +118,9 @@ pub spec fn launches_when_due(
   due = if withdrawn is not none { after.now } else { before.due }
   is_allowed = before.launched == 0 or spendable(budget, refunded) >= whole - budget.share.units
   (step.launch is not none)
-      == (before.launched < before.alternatives and due <= after.now and is_allowed)
+      == (before.launched < before.untried.total and due <= after.now and is_allowed)
     and after.due == (if step.launch is none { due } else { after.now + delay })
-    and if after.launched < after.alternatives and after.now < after.due {
+    and if after.launched < after.untried.total and after.now < after.due {
       time == min(after.due, after.deadline)
     }
 }
@@ -131,7 +131,7 @@ pub spec fn sleeps_by_age(before: Race, after: Race, step: Step) -> Bool {
   is_starting = step.launch is not none and before.launched == 0
   after.started == (if is_starting { after.now } else { before.started })
     and if step.next is :call_at(time) {
-      if after.launched == after.alternatives {
+      if after.launched == after.untried.total {
         time == after.deadline
       } else if after.due <= after.now {
         sleep = if step.launch is none { max(after.now - after.started, 1ms) } else { 0s }

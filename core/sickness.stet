@@ -5,15 +5,15 @@ import ./health { Health, Policy, Sick }
 import ./latencies { Wait }
 import ./race { Attempt, Entrant, Race, Step }
 
-// What's known of one name. It's sick if it has a rest's end. `changes` counts the times that it
+// What's known of one name. It's sick if it has a rest's end. `era` counts the times that it
 // has fallen sick or recovered.
-pub spec data Standing { strikes: Int, rest_end: MonotonicTime?, changes: Int }
+pub spec data Standing { strikes: Int, rest_end: MonotonicTime?, era: Int }
 
 pub spec fn standing(health: Health, name: Str) -> Standing {
-  record = health.records.get(name) else return Standing { strikes: 0, rest_end: none, changes: 0 }
+  record = health.records.get(name) else return Standing { strikes: 0, rest_end: none, era: 0 }
   match record.condition {
-    :well(strikes) => Standing { strikes, rest_end: none, changes: record.era }
-    :sick(rest_end) => Standing { strikes: 0, rest_end, changes: record.era }
+    :well(strikes) => Standing { strikes, rest_end: none, era: record.era }
+    :sick(rest_end) => Standing { strikes: 0, rest_end, era: record.era }
   }
 }
 
@@ -27,13 +27,13 @@ pub spec fn is_resting(name: Standing, now: MonotonicTime) -> Bool {
 pub spec fn after_strike(
   name: Standing,
   policy: Policy?,
-  changes_at_launch: Int,
+  launch_era: Int,
   now: MonotonicTime,
 ) -> Standing {
   chosen = policy else return name
-  if name.changes != changes_at_launch or name.rest_end is not none { return name }
+  if name.era != launch_era or name.rest_end is not none { return name }
   if name.strikes + 1 >= chosen.strike_limit {
-    Standing { strikes: 0, rest_end: now + chosen.rest, changes: name.changes + 1 }
+    Standing { strikes: 0, rest_end: now + chosen.rest, era: name.era + 1 }
   } else {
     Standing { ..name, strikes: name.strikes + 1 }
   }
@@ -41,13 +41,13 @@ pub spec fn after_strike(
 
 // A win takes one strike from a well name that has any, and leaves a sick one well with none,
 // unless the name has changed since the attempt's launch.
-pub spec fn after_win(name: Standing, changes_at_launch: Int) -> Standing {
-  if name.changes != changes_at_launch { return name }
+pub spec fn after_win(name: Standing, launch_era: Int) -> Standing {
+  if name.era != launch_era { return name }
   if name.rest_end is none {
     return Standing { ..name, strikes: max(name.strikes - 1, 0) }
   }
 
-  Standing { strikes: 0, rest_end: none, changes: name.changes + 1 }
+  Standing { strikes: 0, rest_end: none, era: name.era + 1 }
 }
 
 // Launching a sick name whose rest is over starts a new one.
@@ -72,8 +72,8 @@ pub spec fn after_results(
   spec before = standing(health, name)
 
   // A name that's sick stays just as it is, unless it recovers.
-  claim result.changes >= before.changes
-  claim if before.rest_end is not none and result.changes == before.changes { result == before }
+  claim result.era >= before.era
+  claim if before.rest_end is not none and result.era == before.era { result == before }
 
   last = running.last() else return standing(health, name)
   so_far = after_results(health, name, entrants, running[..running.size - 1], winner, deadline, now)
@@ -144,7 +144,7 @@ pub spec fn judges_nobody(earlier: Health, later: Health) -> Bool {
   every name: Text {
     was = standing(earlier, name)
     stands = standing(later, name)
-    stands.strikes == was.strikes and stands.changes == was.changes
+    stands.strikes == was.strikes and stands.era == was.era
   }
 }
 
@@ -185,7 +185,7 @@ pub spec fn chooses_earliest(
   }
 }
 
-// An attempt is judged by its launch's time and delay, and how often its name had changed by then.
+// An attempt is judged by its launch's time and delay, and the era that its name was in then.
 // Those are never altered afterward, and nor are the names.
 pub spec fn notes_launch(
   health: Health,
@@ -199,7 +199,7 @@ pub spec fn notes_launch(
       entrant.name == before.entrants[index].name
         and entrant.launched_at == after.now
         and entrant.delay == delay
-        and entrant.era == standing(health, entrant.name).changes
+        and entrant.era == standing(health, entrant.name).era
     } else {
       entrant == before.entrants[index]
     }
