@@ -79,10 +79,8 @@ pub unique type Request<T: Owned> {
   // Between calls, a request that's under way always has an attempt running.
   claim if @race.ending is none and @race.launched > 0 { not @race.running.is_empty() }
 
-  // Until it settles, its first attempt only stops by failing or being unsent.
-  claim if @race.ending is none {
-    @race.has_first_failed == (@race.launched > 0 and not rules.is_first_running(@race))
-  }
+  // Until it settles, its first attempt is timed for just as long as it's running.
+  claim if @race.ending is none { @race.is_timing_first == rules.is_first_running(@race) }
 
   // It can't be started over, which would settle it twice or try its alternatives again.
   claim every method {

@@ -254,7 +254,7 @@ pub fn one_request(
         == (history.launched.has(attempt) and not history.reported.has(attempt))
     }
 
-    invariant if history.launched.first() is some(first) { first.index == request.race.first }
+    invariant every i, attempt in history.launched { rules.is_first(attempt) == (i == 0) }
     invariant every attempt in history.unsent {
       history.launched.has(attempt)
         and history.reported.has(attempt)
@@ -262,8 +262,7 @@ pub fn one_request(
     }
 
     invariant every attempt: Attempt {
-      history.refunded.has(attempt)
-        == (history.unsent.has(attempt) and attempt.index != request.race.first)
+      history.refunded.has(attempt) == (history.unsent.has(attempt) and not rules.is_first(attempt))
     }
 
     invariant every i in 0..history.refunded.size {
@@ -546,7 +545,7 @@ fn unsent_backup(requests: [Request<Int>], call: Call) -> Attempt? {
   request = try requests.get(which)
   is_counted =
     request.race.running.has(attempt) and max(request.race.now, now) < request.race.deadline
-  if is_counted and attempt.index != request.race.first { attempt } else { none }
+  if is_counted and backup_number(attempt) > 0 { attempt } else { none }
 }
 
 // `start` is how many backups the hedger had launched before the stretch.

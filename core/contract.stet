@@ -63,10 +63,11 @@ spec fn launches_rightly(
   unsent: Attempt?,
 ) -> Bool {
   withdrawn = failed else unsent
-  refunded = if unsent?.index == before.race.first { none } else { unsent }
-  is_timed = rules.is_first_running(before.race) and withdrawn?.index != before.race.first
+  refunded = if unsent is some(attempt) and rules.is_first(attempt) { none } else { unsent }
+  is_first_withdrawn = withdrawn is some(attempt) and rules.is_first(attempt)
+  is_timed = rules.is_first_running(before.race) and not is_first_withdrawn
   rules.launches_untried(before.race, after.race, step)
-    and rules.remembers_first(before.race, after.race, step)
+    and rules.marks_first(before.race, step)
     and rules.launches_when_due(
       before.race, after.race, before.budget, step, before.delay, withdrawn, refunded,
     )

@@ -17,20 +17,25 @@ pub type Attempt {
   pub readonly request: Int,
   pub readonly index: Size,
 
-  // The number that the budget gave it, or 0 for a first attempt.
+  // The number that the budget gave it, or 0 for its request's first attempt, wherever that stands
+  // in the list.
   internal readonly backup: Size,
 }
 
 Attempt is Equal
 
-// For the laws in proved.stet. It isn't a method, since users would see that.
+// These aren't methods, since users would see those.
 pub fn backup_number(attempt: Attempt) -> Size { attempt.backup }
+
+fn is_backup(attempt: Attempt) -> Bool { attempt.backup > 0 }
 
 // How an attempt ended.
 // - `succeeded`: it got an answer.
 // - `failed`: it was sent, and got no answer that will do.
 // - `unsent`: it never left the caller's program. That's like a failure for its request, but it
 //   earns no strike, and a backup's allowance goes back to the hedger.
+//
+// An attempt that fails or is unsent before the deadline is withdrawn from its race.
 pub type Outcome = succeeded | failed | unsent
 
 // Why a request failed.
@@ -86,11 +91,9 @@ pub type Race {
   pub readonly running: List<Attempt> = [],
   pub readonly ending: Ending? = none,
 
-  // The position of the attempt that was launched first, once there is one. The rest are backups.
-  pub readonly first: Size = 0,
-
-  // Being unsent counts as failing here.
-  pub readonly has_first_failed: Bool = false,
+  // Whether the first attempt will give a latency. It's timed from its launch until the request
+  // settles, unless it's withdrawn.
+  pub readonly is_timing_first: Bool = false,
 
   // The latest time that any call has given.
   pub readonly now: MonotonicTime = MonotonicTime.distant_past(),
@@ -102,20 +105,19 @@ pub type Race {
   claim @launched + @untried.count() == @untried.total
   claim if @launched == 0 {
     every index: Size { @untried.has(index) == (index < @untried.total) }
-  } else {
-    @first < @untried.total and not @untried.has(@first)
   }
   claim every attempt in @running {
     attempt.hedger == @hedger
       and attempt.request == @id
       and attempt.index < @untried.total
       and not @untried.has(attempt.index)
-      and (attempt.backup == 0) == (attempt.index == @first)
   }
   claim every i in 0..@running.size {
     every j in 0..i { @running[j].index != @running[i].index }
   }
+  claim every i in 1..@running.size { @running[i].backup > 0 }
   claim if @ending is not none { @running.is_empty() }
+  claim if @is_timing_first { @launched > 0 }
   claim if @launched == 0 { @due <= @now } else { @started <= @now and @started < @deadline }
 
 pub fn Race.new(
@@ -176,14 +178,14 @@ pub fn Race.report(
 
     @running.remove(position)
     if outcome == :unsent {
-      if attempt.index != @first { budget.refund(attempt.backup) }
+      if is_backup(attempt) { budget.refund(attempt.backup) }
     } else if @entrants.get(attempt.index) is some(entrant) {
       health.strike(entrant.name, entrant.era, @now)
     }
 
     // There's no reason to wait out the delay for an attempt that won't answer.
     @due = @now
-    if attempt.index == @first { @has_first_failed = true }
+    if not is_backup(attempt) { @is_timing_first = false }
   }
 
   @poll(edit budget, edit health, delay, now)
@@ -201,15 +203,14 @@ pub fn Race.has_launched(self, attempt: Attempt) -> Bool {
     and not @untried.has(attempt.index)
 }
 
-// Returns how long the first attempt ran, unless it failed or was unsent before the deadline, or
-// was never launched.
+// Returns how long the first attempt ran, unless it was withdrawn or was never launched.
 //
 // If a backup won or the deadline came, the true latency is longer, but this still ranks the
 // attempt among the slow ones, unless its deadline was shorter than the delay. Timing only the
 // winners would leave those out, and drag the percentile down until healthy requests were hedged. A
 // quick failure would do the same.
 pub fn Race.first_latency(self) -> Wait? {
-  if @launched == 0 or @has_first_failed { return none }
+  if not @is_timing_first { return none }
   min(@now, @deadline) - @started
 }
 
@@ -227,7 +228,7 @@ fn Race.launch_if_due(
   index = @untried.choose(position => is_resting(@entrants, health, position, @now))
   if @launched == 0 {
     budget.count_first_attempt()
-    @first = index
+    @is_timing_first = true
     @started = @now
   }
 

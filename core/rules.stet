@@ -147,7 +147,7 @@ pub spec fn pays_for_launch(
   before: Budget,
   after: Budget,
   step: Step,
-  is_first: Bool,
+  is_starting: Bool,
   refunded: Attempt?,
 ) -> Bool {
   if step.launch is none and refunded is none { return identical(after, before) }
@@ -161,7 +161,7 @@ pub spec fn pays_for_launch(
       after.first_attempts == before.first_attempts
         and after.paid == before.paid
         and after.credit == credit
-    } else if is_first {
+    } else if is_starting {
       after.first_attempts == before.first_attempts + 1
         and after.paid == before.paid
         and after.credit == min(credit + before.share.units, (before.burst + 1) * cost - 1)
@@ -247,16 +247,11 @@ pub spec fn keeps_launch_order(before: Race, after: Race, step: Step, reported: 
   after.running == if step.launch is some(attempt) { left + [attempt] } else { left }
 }
 
-// A request's first attempt is whichever it launches first.
-pub spec fn remembers_first(before: Race, after: Race, step: Step) -> Bool {
-  after.first
-    == if before.launched == 0 and step.launch is some(attempt) {
-      attempt.index
-    } else {
-      before.first
-    }
+// A request's first attempt is whichever it launches first, and the rest are its backups.
+pub spec fn marks_first(before: Race, step: Step) -> Bool {
+  if step.launch is some(attempt) { is_first(attempt) == (before.launched == 0) }
 }
 
-pub spec fn is_first_running(race: Race) -> Bool {
-  race.running.any(attempt => attempt.index == race.first)
-}
+pub spec fn is_first(attempt: Attempt) -> Bool { attempt.backup == 0 }
+
+pub spec fn is_first_running(race: Race) -> Bool { race.running.any(attempt => is_first(attempt)) }
