@@ -12,11 +12,12 @@ must only panic explicitly
 
 import clock
 import ./core/budget { Budget }
-import ./core/contract { Report, State }
+import ./core/contract { Call, Report, State }
 import ./core/delay as delays { Pacer }
 import ./core/health { Health, Policy }
 import ./core/latencies
-import ./core/race { Entrant, Race }
+import ./core/lineup { Entrant, Lineup }
+import ./core/race { Race }
 import ./core/rules
 import ./core/sickness
 
@@ -51,7 +52,7 @@ pub unique type Hedger<T: Owned> {
   internal readonly budget: Budget,
   internal readonly pacer: Pacer,
   internal readonly health: Health,
-  internal readonly name_of: (fn(T) -> Text)?,
+  internal readonly steering: Steering<T>?,
   internal readonly opened: Int = 0,
 }
   // The count gives each request its id, so going back would use one again.
@@ -63,9 +64,7 @@ pub unique type Hedger<T: Owned> {
 
   // Nor does anything else touch a name's record, and the steering stays as the user chose it.
   claim every method except [poll, report] { identical(@health, old @health) }
-  claim every method {
-    @health.policy == old @health.policy and identical(@name_of, old @name_of)
-  }
+  claim every method { identical(@steering, old @steering) }
 
   // It keeps the delay that the user chose, and as many samples as they asked for.
   claim every method { rules.setting(@pacer) == rules.setting(old @pacer) }
@@ -88,8 +87,7 @@ pub unique type Request<T: Owned> {
   }
   claim every method { @race.launched == (old @race).launched }
   claim every method {
-    identical(@race.untried, (old @race).untried)
-      and identical(@race.entrants, (old @race).entrants)
+    identical(@race.untried, (old @race).untried) and identical(@race.lineup, (old @race).lineup)
   }
 
   // An attempt's index always finds the alternative that the user put there.
@@ -124,21 +122,15 @@ pub fn Hedger.new(
   claim result.budget.share == share and result.budget.burst == burst and result.budget.credit == 0
   claim result.attempts() == 0 and result.backups() == 0 and result.budget.paid == 0
   claim rules.setting(result.pacer) == delay and rules.samples(result.pacer).is_empty()
-  claim result.health.records.is_empty()
-  claim if old steering is some(chosen) {
-    result.health.policy == Policy { strike_limit: chosen.strike_limit, rest: chosen.rest }
-      and identical(result.name_of, some(chosen.name_of))
-  } else {
-    result.health.policy is none and result.name_of is none
-  }
+  claim result.health.records.is_empty() and identical(result.steering, old steering)
 
   // The tag is random because nothing else tells apart two hedgers with the same settings.
   Hedger {
     tag: clock.random_id(Int.max_value()),
     budget: Budget(share, burst),
     pacer: Pacer(delay),
-    health: Health(steering.map(it => Policy { strike_limit: it.strike_limit, rest: it.rest })),
-    name_of: steering?.name_of,
+    health: Health(),
+    steering,
   }
 }
 
@@ -156,23 +148,23 @@ pub fn Hedger.open(edit self, take alternatives: List<T>, deadline: MonotonicTim
   claim identical(result.alternatives, old alternatives)
   claim result.race.now == MonotonicTime.distant_past()
   claim identical(@budget, old @budget) and identical(@pacer, old @pacer)
-  claim if @name_of is some(name_of) {
-    result.race.entrants.size == result.alternatives.size
-      and every index, entrant in result.race.entrants {
-        entrant.name == name_of(result.alternatives[index])
+  claim if @steering is some(steering) {
+    result.race.lineup is some(lineup)
+      and lineup.policy == Policy { strike_limit: steering.strike_limit, rest: steering.rest }
+      and every index, entrant in lineup.entrants {
+        entrant.name == steering.name_of(result.alternatives[index])
       }
   } else {
-    result.race.entrants.is_empty()
+    result.race.lineup is none
   }
 
-  entrants: List<Entrant> = if @name_of is some(name_of) {
-    alternatives.map(alternative => Entrant { name: name_of(alternative) })
-  } else {
-    []
-  }
+  lineup = @steering.map(steering => Lineup {
+    policy: Policy { strike_limit: steering.strike_limit, rest: steering.rest },
+    entrants: alternatives.map(alternative => Entrant { name: steering.name_of(alternative) }),
+  })
 
   @opened += 1
-  Request { race: Race(@tag, @opened, alternatives.size, entrants, deadline), alternatives }
+  Request { race: Race(@tag, @opened, alternatives.size, lineup, deadline), alternatives }
 }
 
 // Tells a request the time. Call it once the request is open, and then whenever a step says to.
@@ -180,14 +172,17 @@ pub fn Hedger.open(edit self, take alternatives: List<T>, deadline: MonotonicTim
 // allow(repeated-copy): the demo calls this from a shared method, which copies no request.
 pub fn Hedger.poll(edit self, edit request: Request<T>, now: MonotonicTime) -> Step
     fails WrongHedger {
-  spec before = (old self).state(old request)
+  spec call = Call { before: (old self).state(old request), now, report: none }
 
-  claim fails == (before.race.hedger != @tag)
+  claim fails == (old request.race.hedger != @tag)
   claim if fails {
     identical(self, old self) and identical(request, old request)
   }
 
-  claim if succeeds { contract.holds(before, @state(request), now, none, result) }
+  claim if succeeds { call.ends_rightly(@state(request), result) }
+  claim if succeeds { call.launches_rightly(@state(request), result) }
+  claim if succeeds { call.learns_rightly(@state(request), result) }
+  claim if succeeds { call.steers_rightly(@state(request), result) }
   claim identical(request.alternatives, old request.alternatives)
 
   @check_owns(request)
@@ -207,18 +202,22 @@ pub fn Hedger.report(
   outcome: Outcome,
   now: MonotonicTime,
 ) -> Step fails WrongHedger | WrongRequest {
-  spec before = (old self).state(old request)
+  spec call = Call {
+    before: (old self).state(old request),
+    now,
+    report: Report { attempt, outcome },
+  }
 
-  claim fails == (before.race.hedger != @tag or not rules.is_own(before.race, attempt))
-  claim (fails WrongHedger) == (before.race.hedger != @tag)
+  claim fails == (old request.race.hedger != @tag or not rules.is_own(old request.race, attempt))
+  claim (fails WrongHedger) == (old request.race.hedger != @tag)
   claim if fails {
     identical(self, old self) and identical(request, old request)
   }
 
-  claim if succeeds {
-    contract.holds(before, @state(request), now, Report { attempt, outcome }, result)
-  }
-
+  claim if succeeds { call.ends_rightly(@state(request), result) }
+  claim if succeeds { call.launches_rightly(@state(request), result) }
+  claim if succeeds { call.learns_rightly(@state(request), result) }
+  claim if succeeds { call.steers_rightly(@state(request), result) }
   claim identical(request.alternatives, old request.alternatives)
 
   @check_owns(request)

@@ -1,7 +1,7 @@
 // Laws about any sequence of calls, on any number of requests. They count the launches that the
 // caller is told to make, so they don't rely on the hedger's own totals. Users can't import this.
 
-import ./core/health { Health }
+import ./core/health { Health, Policy }
 import ./core/race { Race, backup_number }
 import ./core/rules
 import ./core/sickness
@@ -135,9 +135,12 @@ pub fn opened_requests(
     every j in 0..i { result[i].id() != result[j].id() }
   }
 
+  claim every request in result { follows(request, steering) }
+
   var hedger = Hedger<Int>(delay, share, burst, steering), requests = List<Request<Int>>()
   for call in calls {
     invariant hedger.opened == requests.size
+    invariant every request in requests { follows(request, steering) }
     invariant every i in 0..requests.size { requests[i].id() == i + 1 }
 
     _ = make_call(edit hedger, edit requests, call)
@@ -185,7 +188,7 @@ pub fn one_request(
   }
 
   claim succeeds
-    and if (old hedger).name_of is none {
+    and if (old hedger).steering is none {
       every i in 0..result.launched.size { result.launched[i].index == i }
     }
 
@@ -236,8 +239,8 @@ pub fn one_request(
     invariant every attempt in history.launched { request.race.has_launched(attempt) }
     invariant every attempt in history.reported { request.race.has_launched(attempt) }
 
-    invariant if (old hedger).name_of is none {
-      request.race.entrants.is_empty()
+    invariant if (old hedger).steering is none {
+      request.race.lineup is none
         and (every i in 0..history.launched.size { history.launched[i].index == i })
         and every index: Size {
           request.race.untried.has(index) == (history.launched.size <= index < alternatives.size)
@@ -392,45 +395,38 @@ pub type News = launch(Text, MonotonicTime) | strike(Text, Size, MonotonicTime) 
 
 // Starts with a name that's new or has just recovered, and takes in news of any names until that
 // one falls sick. Returns its counted results, as 1 for a strike and -1 for a win.
-pub fn until_sick(edit health: Health, name: Str, news: [News]) -> List<Int> {
+pub fn until_sick(edit health: Health, policy: Policy, name: Str, news: [News]) -> List<Int> {
   require health.record(name).condition == :well(0)
-  spec policy = old health.policy
 
   // It's sick exactly if its strikes outnumber its wins by the limit in some latest stretch, and no
   // earlier stretch got that far. So neither a few wins nor a good past can hide a bad replica.
-  claim if policy is some(chosen) {
-    (sickness.standing(health, name).rest_end is not none)
-      == any from in 0..result.size { result[from..].sum() >= chosen.strike_limit }
-  }
-
-  claim if policy is some(chosen) {
-    every to in 0..result.size {
-      every from in 0..to { result[from..to].sum() < chosen.strike_limit }
-    }
+  claim (sickness.standing(health, name).rest_end is not none)
+    == any from in 0..result.size { result[from..].sum() >= policy.strike_limit }
+  claim every to in 0..result.size {
+    every from in 0..to { result[from..to].sum() < policy.strike_limit }
   }
 
   era = health.record(name).era
   var results = List<Int>()
   spec var worst = 0  // Where the stretch that its strikes come from begins.
   for item in news {
-    invariant health.policy == policy
     invariant sickness.standing(health, name).era == era
       and sickness.standing(health, name).rest_end is none
-    invariant if policy is some(chosen) {
-      strikes = sickness.standing(health, name).strikes
-      strikes < chosen.strike_limit
-        and 0 <= worst <= results.size
-        and results[worst..].sum() == strikes
-        and (every from in 0..results.size { results[from..].sum() <= strikes })
-        and every to in 0..results.size {
-          every from in 0..to { results[from..to].sum() < chosen.strike_limit }
-        }
+    invariant sickness.standing(health, name).strikes < policy.strike_limit
+    invariant 0 <= worst <= results.size
+      and results[worst..].sum() == sickness.standing(health, name).strikes
+    invariant every from in 0..results.size {
+      results[from..].sum() <= sickness.standing(health, name).strikes
+    }
+
+    invariant every to in 0..results.size {
+      every from in 0..to { results[from..to].sum() < policy.strike_limit }
     }
 
     match item {
-      :launch(whose, now) => { _ = health.launch(whose, now) }
+      :launch(whose, now) => { _ = health.launch(whose, policy, now) }
       :strike(whose, launched_in, now) => {
-        health.strike(whose, launched_in, now)
+        health.strike(whose, policy, launched_in, now)
         if whose == name and launched_in == era { results.push(1) }
       }
       :win(whose, launched_in) => {
@@ -440,10 +436,7 @@ pub fn until_sick(edit health: Health, name: Str, news: [News]) -> List<Int> {
     }
 
     :well(strikes) = health.record(name).condition else {
-      prove if policy is some(chosen) {
-        worst < results.size and results[worst..].sum() >= chosen.strike_limit
-      }
-
+      prove worst < results.size and results[worst..].sum() >= policy.strike_limit
       return results
     }
 
@@ -461,11 +454,11 @@ pub fn while_sick(
   name: Str,
   calls: [Call],
 ) -> List<MonotonicTime> {
+  proved require every request in requests { has_its_policy(hedger, request) }
   spec before = sickness.standing(old hedger.health, name)
-  spec policy = old hedger.health.policy
 
   // None is before the end of the rest that it began with, and each is a whole rest after the last.
-  claim if before.rest_end is some(rest_end) and policy is some(chosen) {
+  claim if before.rest_end is some(rest_end) and (old hedger).steering is some(chosen) {
     every i in 0..result.size {
       result[i] >= if i == 0 { rest_end } else { result[i - 1] + chosen.rest }
     }
@@ -474,8 +467,9 @@ pub fn while_sick(
   era = hedger.health.record(name).era
   var times = List<MonotonicTime>()
   for call in calls {
-    invariant hedger.health.policy == policy and sickness.standing(hedger.health, name).era == era
-    invariant if before.rest_end is some(rest_end) and policy is some(chosen) {
+    invariant every request in requests { has_its_policy(hedger, request) }
+    invariant sickness.standing(hedger.health, name).era == era
+    invariant if before.rest_end is some(rest_end) and (old hedger).steering is some(chosen) {
       sickness.standing(hedger.health, name).rest_end is some(latest)
         and latest >= (if times.last() is some(last) { last + chosen.rest } else { rest_end })
         and every i in 0..times.size {
@@ -488,7 +482,8 @@ pub fn while_sick(
     if call is :poll(which, _) | :report(which, _, _, _)
         and step?.launch is some(attempt)
         and requests.get(which) is some(request)
-        and request.race.entrants.get(attempt.index) is some(entrant)
+        and request.race.lineup is some(lineup)
+        and lineup.entrants.get(attempt.index) is some(entrant)
         and entrant.name == name
         and has_well_untried(hedger, request.race) {
       times.push(request.race.now)
@@ -499,10 +494,22 @@ pub fn while_sick(
 }
 
 fn has_well_untried(hedger: Hedger<Int>, race: Race) -> Bool {
-  any index in 0..race.entrants.size {
+  lineup = race.lineup else return false
+  any index in 0..lineup.entrants.size {
     race.untried.has(index)
-      and hedger.health.record(race.entrants[index].name).condition is :well(_)
+      and hedger.health.record(lineup.entrants[index].name).condition is :well(_)
   }
+}
+
+// A hedger's own requests are steered as its user chose. `opened_requests` proves that they all
+// are.
+spec fn has_its_policy(hedger: Hedger<Int>, request: Request<Int>) -> Bool {
+  if request.race.hedger == hedger.tag { follows(request, hedger.steering) }
+}
+
+spec fn follows(request: Request<Int>, steering: Steering<Int>?) -> Bool {
+  chosen = steering else return request.race.lineup is none
+  request.race.lineup?.policy == Policy { strike_limit: chosen.strike_limit, rest: chosen.rest }
 }
 
 // Gives the same call to twin requests, whose hedgers may differ in any name's health. It's a

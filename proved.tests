@@ -102,7 +102,7 @@ test "while a name is sick, just its trials ahead of a well one are listed" {
 }
 
 test "just a name's own counted results are listed, up to the one that makes it sick" {
-  var health = Health(Policy { strike_limit: 2, rest: 1s })
+  var health = Health()
   news: List<News> = [
     :launch("a", at(0)),
     :win("a", 0),
@@ -113,7 +113,7 @@ test "just a name's own counted results are listed, up to the one that makes it 
     :strike("a", 0, at(3000)),
   ]
 
-  expect until_sick(edit health, "a", news) == [-1, 1, 1]
+  expect until_sick(edit health, Policy { strike_limit: 2, rest: 1s }, "a", news) == [-1, 1, 1]
   expect health.is_resting("a", at(2000))
 }
 

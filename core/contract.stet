@@ -1,6 +1,9 @@
-// All that a poll or a report promises, put together from the rules in rules.stet and
+// All that a poll or a report promises, put together by subject from the rules in rules.stet and
 // sickness.stet. A poll is a call with no report, so what a report adds is each use of one here.
 // None of this is compiled.
+//
+// The hedger claims the subjects one by one, since a single function for all of them takes several
+// times as long to prove.
 
 import ./budget { Budget }
 import ./delay { Pacer }
@@ -15,84 +18,57 @@ pub spec data State { race: Race, budget: Budget, pacer: Pacer, delay: Wait, hea
 
 pub spec data Report { attempt: Attempt, outcome: Outcome }
 
-pub spec fn holds(
-  before: State,
-  after: State,
-  now: MonotonicTime,
-  report: Report?,
-  step: Step,
-) -> Bool {
-  winner = counted_as(:succeeded, report, before.race, now)
-  failed = counted_as(:failed, report, before.race, now)
-  unsent = counted_as(:unsent, report, before.race, now)
-  ends_rightly(before, after, now, step, reported: report?.attempt, winner: winner)
-    and launches_rightly(before, after, step, failed, unsent)
-    and steers_rightly(before, after, step, failed, unsent)
+pub spec data Call { before: State, now: MonotonicTime, report: Report? }
+
+// Returns the reported attempt if it has that outcome and the report counts, which it does only
+// while the attempt is running and before the deadline.
+spec fn Call.counts_as(self, outcome: Outcome) -> Attempt? {
+  report = try @report
+  race = @before.race
+  is_counted = race.running.has(report.attempt) and max(race.now, @now) < race.deadline
+  if is_counted and report.outcome == outcome { report.attempt } else { none }
 }
 
-// Returns the attempt if the report has that outcome and counts, which it does only while the
-// attempt is running and before the deadline.
-spec fn counted_as(outcome: Outcome, report: Report?, race: Race, now: MonotonicTime) -> Attempt? {
-  given = try report
-  is_counted = race.running.has(given.attempt) and max(race.now, now) < race.deadline
-  if is_counted and given.outcome == outcome { given.attempt } else { none }
+spec fn Call.withdrawn(self) -> Attempt? { @counts_as(:failed) else @counts_as(:unsent) }
+
+spec fn Call.refunded(self) -> Attempt? {
+  attempt = try @counts_as(:unsent)
+  if rules.is_first(attempt) { none } else { attempt }
 }
 
 // What goes on running, what's canceled, and how the request ends.
-spec fn ends_rightly(
-  before: State,
-  after: State,
-  now: MonotonicTime,
-  step: Step,
-  reported: Attempt?,
-  winner: Attempt?,
-) -> Bool {
-  rules.settles_once(before.race, after.race, step)
-    and rules.first_success_wins(step, winner)
-    and rules.cancels_the_rest(before.race, after.race, step, reported)
-    and rules.keeps_launch_order(before.race, after.race, step, reported)
-    and rules.ends_in_time(before.race, after.race, after.budget, step, now)
+pub spec fn Call.ends_rightly(self, after: State, step: Step) -> Bool {
+  rules.settles_once(@before.race, after.race, step)
+    and rules.first_success_wins(step, winner: @counts_as(:succeeded))
+    and rules.cancels_the_rest(@before.race, after.race, step, @report?.attempt)
+    and rules.keeps_launch_order(@before.race, after.race, step, @report?.attempt)
+    and rules.ends_in_time(@before.race, after.race, after.budget, step, @now)
 }
 
-// When an attempt is launched, what it costs, and what the delay learns from it.
-spec fn launches_rightly(
-  before: State,
-  after: State,
-  step: Step,
-  failed: Attempt?,
-  unsent: Attempt?,
-) -> Bool {
-  withdrawn = failed else unsent
-  refunded = if unsent is some(attempt) and rules.is_first(attempt) { none } else { unsent }
-  is_first_withdrawn = withdrawn is some(attempt) and rules.is_first(attempt)
-  is_timed = rules.is_first_running(before.race) and not is_first_withdrawn
-  rules.launches_untried(before.race, after.race, step)
-    and rules.marks_first(before.race, step)
-    and rules.launches_when_due(
-      before.race, after.race, before.budget, step, before.delay, withdrawn, refunded,
-    )
-    and rules.sleeps_by_age(before.race, after.race, step)
-    and rules.pays_for_launch(
-      before.budget,
-      after.budget,
-      step,
-      before.race.launched == 0,
-      refunded,
-    )
-    and rules.remembers_peaks(before.budget, after.budget, refunded)
-    and rules.samples_first_attempt(before.pacer, after.pacer, is_timed, after.race, step)
+// When an attempt is launched, and what it costs.
+pub spec fn Call.launches_rightly(self, after: State, step: Step) -> Bool {
+  State { race, budget, delay, .. } = @before
+  rules.launches_untried(race, after.race, step)
+    and rules.marks_first(race, step)
+    and rules.launches_when_due(race, after.race, budget, step, delay, @withdrawn(), @refunded())
+    and rules.sleeps_by_age(race, after.race, step)
+    and rules.pays_for_launch(budget, after.budget, step, race.launched == 0, @refunded())
+    and rules.remembers_peaks(budget, after.budget, @refunded())
+}
+
+// What an adaptive delay learns.
+pub spec fn Call.learns_rightly(self, after: State, step: Step) -> Bool {
+  is_first_withdrawn = @withdrawn() is some(attempt) and rules.is_first(attempt)
+  is_timed = rules.is_first_running(@before.race) and not is_first_withdrawn
+  rules.samples_first_attempt(@before.pacer, after.pacer, is_timed, after.race, step)
 }
 
 // Which alternative is launched, and what becomes of each name.
-spec fn steers_rightly(
-  before: State,
-  after: State,
-  step: Step,
-  failed: Attempt?,
-  unsent: Attempt?,
-) -> Bool {
-  sickness.chooses_earliest(before.health, before.race, after.race, step, failed)
-    and sickness.keeps_standings(before.health, after.health, before.race, after.race, step, failed)
-    and sickness.notes_launch(after.health, before.race, after.race, step, before.delay)
-    and if unsent is not none { sickness.judges_nobody(before.health, after.health) }
+pub spec fn Call.steers_rightly(self, after: State, step: Step) -> Bool {
+  State { race, health, delay, .. } = @before
+  failed = @counts_as(:failed)
+  sickness.chooses_earliest(health, race, after.race, step, failed)
+    and sickness.keeps_standings(health, after.health, race, after.race, step, failed)
+    and sickness.notes_launch(after.health, race, after.race, step, delay)
+    and if @counts_as(:unsent) is not none { sickness.judges_nobody(health, after.health) }
 }

@@ -17,10 +17,9 @@ pub data Record { condition: Condition = :well(0), era: Size = 0 }
 // A name that's sick, and when its rest ends. It stays sick after that, until it wins.
 pub data Sick { name: Text, rest_end: MonotonicTime }
 
-// With no policy, it takes no strikes and every name stays well.
-pub type Health { pub readonly policy: Policy?, pub readonly records: Map<Text, Record> = Map() }
+pub type Health { pub readonly records: Map<Text, Record> = Map() }
 
-pub fn Health.new(policy: Policy?) -> Health { Health { policy } }
+pub fn Health.new() -> Health { Health {} }
 
 pub fn Health.record(self, name: Str) -> Record { @records.get(name) else Record {} }
 
@@ -31,33 +30,31 @@ pub fn Health.is_resting(self, name: Str, now: MonotonicTime) -> Bool {
 }
 
 // Takes in a launch, and returns the era that its result has to be given with.
-pub fn Health.launch(edit self, name: Str, now: MonotonicTime) -> Size {
-  claim result == standing(self, name).era and @policy == old @policy
+pub fn Health.launch(edit self, name: Str, policy: Policy, now: MonotonicTime) -> Size {
+  claim result == standing(self, name).era
   claim every any_name: Text {
     before = standing(old self, any_name)
     standing(self, any_name)
-      == if any_name == name { after_launch(before, @policy, now) } else { before }
+      == if any_name == name { after_launch(before, policy, now) } else { before }
   }
 
   record = @record(name)
 
   // A trial starts a new rest at once, so that other requests keep away.
-  if record.condition is :sick(rest_end) and now >= rest_end and @policy is some(policy) {
+  if record.condition is :sick(rest_end) and now >= rest_end {
     @records[name] = Record { ..record, condition: :sick(now + policy.rest) }
   }
 
   record.era
 }
 
-pub fn Health.strike(edit self, name: Str, era: Size, now: MonotonicTime) {
-  claim @policy == old @policy
+pub fn Health.strike(edit self, name: Str, policy: Policy, era: Size, now: MonotonicTime) {
   claim every any_name: Text {
     before = standing(old self, any_name)
     standing(self, any_name)
-      == if any_name == name { after_strike(before, @policy, era, now) } else { before }
+      == if any_name == name { after_strike(before, policy, era, now) } else { before }
   }
 
-  policy = @policy else return
   edit record = @records.get_or_insert(name, Record {})
   if era == record.era and edit record.condition is :well(strikes) {
     strikes += 1
@@ -69,7 +66,6 @@ pub fn Health.strike(edit self, name: Str, era: Size, now: MonotonicTime) {
 }
 
 pub fn Health.win(edit self, name: Str, era: Size) {
-  claim @policy == old @policy
   claim every any_name: Text {
     before = standing(old self, any_name)
     standing(self, any_name) == if any_name == name { after_win(before, era) } else { before }

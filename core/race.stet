@@ -4,7 +4,7 @@
 import ./budget { Budget }
 import ./health { Health }
 import ./latencies { Wait }
-import ./sickness
+import ./lineup { Lineup }
 import ./untried { Untried }
 
 // The shortest wait before a backup that the budget refused is considered again.
@@ -68,22 +68,11 @@ pub type Next = call_at(MonotonicTime) | settled(Ending) | already_settled
 // What the hedger asks of its caller.
 pub data Step { launch: Attempt? = none, cancel: List<Attempt> = [], next: Next }
 
-// An alternative's name. Once it's launched, the rest is what its result is judged by: the time,
-// the delay that was read then, and the era that the name was in.
-pub data Entrant {
-  name: Text,
-  launched_at: MonotonicTime = MonotonicTime.distant_past(),
-  delay: Wait = 0s,
-  era: Size = 0,
-}
-
 pub type Race {
   pub readonly hedger: Int,
   pub readonly id: Int,
   pub readonly deadline: MonotonicTime,
-
-  // One for each alternative, or none at all if the hedger doesn't steer.
-  pub readonly entrants: List<Entrant>,
+  pub readonly lineup: Lineup?,
   pub readonly untried: Untried,
   pub readonly launched: Size = 0,
 
@@ -116,6 +105,10 @@ pub type Race {
     every j in 0..i { @running[j].index != @running[i].index }
   }
   claim every i in 1..@running.size { @running[i].backup > 0 }
+  claim if @lineup is some(lineup) {
+    lineup.entrants.size == @untried.total
+      and every attempt in @running { lineup.entrants[attempt.index].launch is not none }
+  }
   claim if @ending is not none { @running.is_empty() }
   claim if @is_timing_first { @launched > 0 }
   claim if @launched == 0 { @due <= @now } else { @started <= @now and @started < @deadline }
@@ -124,10 +117,12 @@ pub fn Race.new(
   hedger: Int,
   id: Int,
   alternatives: Size,
-  take entrants: List<Entrant>,
+  take lineup: Lineup?,
   deadline: MonotonicTime,
 ) -> Race {
-  Race { hedger, id, deadline, entrants, untried: Untried(alternatives) }
+  proved require if lineup is some(given) { given.entrants.size == alternatives }
+
+  Race { hedger, id, deadline, lineup, untried: Untried(alternatives) }
 }
 
 // Brings the race up to `now`. If it launches an attempt, the next one is due `delay` later.
@@ -141,7 +136,7 @@ pub fn Race.poll(
   if @ending is not none { return Step { next: :already_settled } }
   @now = max(@now, now)
   if @now >= @deadline {
-    @judge_running(edit health, winner: none)
+    if @lineup is some(lineup) { lineup.judge(edit health, @running, none, @deadline, @now) }
     return @settle(:timed_out)
   }
 
@@ -171,7 +166,8 @@ pub fn Race.report(
     // judged with the others that are running, though it needs no cancellation.
     is_late = @now >= @deadline
     if is_late or outcome == :succeeded {
-      @judge_running(edit health, winner: if is_late { none } else { some(attempt) })
+      winner = if is_late { none } else { some(attempt) }
+      if @lineup is some(lineup) { lineup.judge(edit health, @running, winner, @deadline, @now) }
       @running.remove(position)
       return @settle(if is_late { :timed_out } else { :won(attempt) })
     }
@@ -179,8 +175,8 @@ pub fn Race.report(
     @running.remove(position)
     if outcome == :unsent {
       if is_backup(attempt) { budget.refund(attempt.backup) }
-    } else if @entrants.get(attempt.index) is some(entrant) {
-      health.strike(entrant.name, entrant.era, @now)
+    } else if @lineup is some(lineup) {
+      lineup.strike(edit health, attempt, @now)
     }
 
     // There's no reason to wait out the delay for an attempt that won't answer.
@@ -225,18 +221,14 @@ fn Race.launch_if_due(
   if @launched == @untried.total or @now < @due { return none }
   if @launched > 0 and not budget.try_backup() { return none }
 
-  index = @untried.choose(position => is_resting(@entrants, health, position, @now))
+  index = @untried.choose(position => @lineup?.is_resting(health, position, @now) else false)
   if @launched == 0 {
     budget.count_first_attempt()
     @is_timing_first = true
     @started = @now
   }
 
-  if edit @entrants.get(index) is some(entrant) {
-    entrant.launched_at = @now
-    entrant.delay = delay
-    entrant.era = health.launch(entrant.name, @now)
-  }
+  if edit @lineup is some(lineup) { lineup.launch(edit health, index, delay, @now) }
 
   backup = if @launched == 0 { 0 } else { budget.paid }
   attempt = Attempt { hedger: @hedger, request: @id, index, backup }
@@ -245,29 +237,6 @@ fn Race.launch_if_due(
   @running.push(attempt)
   @due = @now + delay
   attempt
-}
-
-fn is_resting(entrants: [Entrant], health: Health, index: Size, now: MonotonicTime) -> Bool {
-  entrants.get(index) is some(entrant) and health.is_resting(entrant.name, now)
-}
-
-// Takes in the results of a request that's just been won or timed out, in launch order. An attempt
-// that hasn't had its whole delay may be as quick as any, so it earns no strike.
-fn Race.judge_running(self, edit health: Health, winner: Attempt?) {
-  claim health.policy == old health.policy
-  claim every name: Text {
-    sickness.standing(health, name)
-      == sickness.after_results(old health, name, @entrants, @running, winner, @deadline, @now)
-  }
-
-  for attempt in @running {
-    entrant = @entrants.get(attempt.index) else continue
-    if winner == attempt {
-      health.win(entrant.name, entrant.era)
-    } else if min(@now, @deadline) - entrant.launched_at >= entrant.delay {
-      health.strike(entrant.name, entrant.era, @now)
-    }
-  }
 }
 
 fn Race.wake_time(self, has_just_launched: Bool) -> MonotonicTime {

@@ -3,7 +3,8 @@
 
 import ./health { Health, Policy, Sick }
 import ./latencies { Wait }
-import ./race { Attempt, Entrant, Race, Step }
+import ./lineup { Lineup }
+import ./race { Attempt, Race, Step }
 
 // What's known of one name. It's sick if it has a rest's end. `era` counts the times that it
 // has fallen sick or recovered.
@@ -26,14 +27,13 @@ pub spec fn is_resting(name: Standing, now: MonotonicTime) -> Bool {
 // limit, the name is sick and rests from now.
 pub spec fn after_strike(
   name: Standing,
-  policy: Policy?,
+  policy: Policy,
   launch_era: Int,
   now: MonotonicTime,
 ) -> Standing {
-  chosen = policy else return name
   if name.era != launch_era or name.rest_end is not none { return name }
-  if name.strikes + 1 >= chosen.strike_limit {
-    Standing { strikes: 0, rest_end: now + chosen.rest, era: name.era + 1 }
+  if name.strikes + 1 >= policy.strike_limit {
+    Standing { strikes: 0, rest_end: now + policy.rest, era: name.era + 1 }
   } else {
     Standing { ..name, strikes: name.strikes + 1 }
   }
@@ -51,10 +51,9 @@ pub spec fn after_win(name: Standing, launch_era: Int) -> Standing {
 }
 
 // Launching a sick name whose rest is over starts a new one.
-pub spec fn after_launch(name: Standing, policy: Policy?, now: MonotonicTime) -> Standing {
-  chosen = policy else return name
+pub spec fn after_launch(name: Standing, policy: Policy, now: MonotonicTime) -> Standing {
   if name.rest_end is none or is_resting(name, now) { return name }
-  Standing { ..name, rest_end: now + chosen.rest }
+  Standing { ..name, rest_end: now + policy.rest }
 }
 
 // A name's standing once the attempts that were running at a win or a timeout have been taken in
@@ -63,7 +62,7 @@ pub spec fn after_launch(name: Standing, policy: Policy?, now: MonotonicTime) ->
 pub spec fn after_results(
   health: Health,
   name: Str,
-  entrants: [Entrant],
+  lineup: Lineup,
   running: [Attempt],
   winner: Attempt?,
   deadline: MonotonicTime,
@@ -76,12 +75,13 @@ pub spec fn after_results(
   claim if before.rest_end is not none and result.era == before.era { result == before }
 
   last = running.last() else return standing(health, name)
-  so_far = after_results(health, name, entrants, running[..running.size - 1], winner, deadline, now)
-  entrant = entrants.get(last.index) else return so_far
+  so_far = after_results(health, name, lineup, running[..running.size - 1], winner, deadline, now)
+  entrant = lineup.entrants.get(last.index) else return so_far
+  launch = entrant.launch else return so_far
   if entrant.name != name { return so_far }
-  if winner == last { return after_win(so_far, entrant.era) }
-  if min(now, deadline) - entrant.launched_at < entrant.delay { return so_far }
-  after_strike(so_far, health.policy, entrant.era, now)
+  if winner == last { return after_win(so_far, launch.era) }
+  if min(now, deadline) - launch.time < launch.delay { return so_far }
+  after_strike(so_far, lineup.policy, launch.era, now)
 }
 
 // The list has just the sick names, each with its rest's end, in order and with no repeats.
@@ -98,14 +98,15 @@ pub spec fn lists_the_sick(health: Health, list: [Sick]) -> Bool {
 pub spec fn after_failure(
   health: Health,
   name: Str,
-  race: Race,
+  lineup: Lineup,
   failed: Attempt?,
   now: MonotonicTime,
 ) -> Standing {
   if failed is some(attempt)
-      and race.entrants.get(attempt.index) is some(entrant)
-      and entrant.name == name {
-    after_strike(standing(health, name), health.policy, entrant.era, now)
+      and lineup.entrants.get(attempt.index) is some(entrant)
+      and entrant.name == name
+      and entrant.launch is some(launch) {
+    after_strike(standing(health, name), lineup.policy, launch.era, now)
   } else {
     standing(health, name)
   }
@@ -121,17 +122,16 @@ pub spec fn keeps_standings(
   step: Step,
   failed: Attempt?,
 ) -> Bool {
+  lineup = before.lineup else return identical(later, earlier)
   every name: Text {
-    struck = after_failure(earlier, name, before, failed, after.now)
+    struck = after_failure(earlier, name, lineup, failed, after.now)
     standing(later, name) == match step.next {
-      :settled(:won(winner)) => after_results(
-        earlier, name, before.entrants, before.running, winner, before.deadline, after.now,
-      )
-      :settled(:timed_out) => after_results(
-        earlier, name, before.entrants, before.running, none, before.deadline, after.now,
-      )
-      else => if step.launch is some(attempt) and name_at(before, attempt.index) == name {
-        after_launch(struck, earlier.policy, after.now)
+      :settled(:won(winner)) =>
+        after_results(earlier, name, lineup, before.running, winner, before.deadline, after.now)
+      :settled(:timed_out) =>
+        after_results(earlier, name, lineup, before.running, none, before.deadline, after.now)
+      else => if step.launch is some(attempt) and name_at(lineup, attempt.index) == name {
+        after_launch(struck, lineup.policy, after.now)
       } else {
         struck
       }
@@ -148,8 +148,8 @@ pub spec fn judges_nobody(earlier: Health, later: Health) -> Bool {
   }
 }
 
-pub spec fn name_at(race: Race, index: Size) -> Text? {
-  if race.entrants.get(index) is some(entrant) { entrant.name } else { none }
+pub spec fn name_at(lineup: Lineup, index: Size) -> Text? {
+  if lineup.entrants.get(index) is some(entrant) { entrant.name } else { none }
 }
 
 // Whether an alternative is resting when a call comes to choose.
@@ -160,8 +160,9 @@ pub spec fn rests_at(
   failed: Attempt?,
   now: MonotonicTime,
 ) -> Bool {
-  race.entrants.get(index) is some(entrant)
-    and is_resting(after_failure(health, entrant.name, race, failed, now), now)
+  race.lineup is some(lineup)
+    and lineup.entrants.get(index) is some(entrant)
+    and is_resting(after_failure(health, entrant.name, lineup, failed, now), now)
 }
 
 // A launch takes the earliest untried alternative that isn't resting, or the earliest if all are.
@@ -186,7 +187,7 @@ pub spec fn chooses_earliest(
 }
 
 // An attempt is judged by its launch's time and delay, and the era that its name was in then.
-// Those are never altered afterward, and nor are the names.
+// Those are never altered afterward, and nor are the names or the policy.
 pub spec fn notes_launch(
   health: Health,
   before: Race,
@@ -194,14 +195,19 @@ pub spec fn notes_launch(
   step: Step,
   delay: Wait,
 ) -> Bool {
-  after.entrants.size == before.entrants.size and every index, entrant in after.entrants {
-    if step.launch is some(attempt) and attempt.index == index {
-      entrant.name == before.entrants[index].name
-        and entrant.launched_at == after.now
-        and entrant.delay == delay
-        and entrant.era == standing(health, entrant.name).era
-    } else {
-      entrant == before.entrants[index]
+  earlier = before.lineup else return after.lineup is none
+  later = after.lineup else return false
+  later.policy == earlier.policy
+    and later.entrants.size == earlier.entrants.size
+    and every index, entrant in later.entrants {
+      if step.launch is some(attempt) and attempt.index == index {
+        entrant.name == earlier.entrants[index].name
+          and entrant.launch is some(launch)
+          and launch.time == after.now
+          and launch.delay == delay
+          and launch.era == standing(health, entrant.name).era
+      } else {
+        entrant == earlier.entrants[index]
+      }
     }
-  }
 }
