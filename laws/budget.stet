@@ -36,6 +36,26 @@ fn Launches.count(edit self, step: Step, is_first: Bool, unsent: Attempt?, start
   if is_first { @first_attempts += 1 } else { @backups += 1 }
 }
 
+// Makes the call, and counts what it launches or takes back.
+fn Launches.follow(
+  edit self,
+  edit hedger: Hedger<Int>,
+  edit requests: List<Request<Int>>,
+  call: Call,
+  start: Size,
+) {
+  is_first = is_unstarted(requests, call)
+  unsent = unsent_backup(requests, call)
+  step = make_call(edit hedger, edit requests, call) else return
+  @count(step, is_first, unsent, start)
+}
+
+// Whether a hedger's figures for monitoring have changed by just these launches.
+spec fn Launches.explains(self, before: Hedger<Int>, after: Hedger<Int>) -> Bool {
+  after.backups() == before.backups() + @backups - @earlier_unsent
+    and after.attempts() == before.attempts() + @first_attempts + @backups - @earlier_unsent
+}
+
 // From the day that a hedger is made, backups never exceed the share of all attempts.
 pub fn backups_stay_within_share(
   delay: Delay,
@@ -70,9 +90,7 @@ pub fn bursts_stay_within_cap(
   }
 
   // The figures for monitoring count just what the caller was told to launch, less unsent backups.
-  claim hedger.backups() == (old hedger).backups() + result.backups - result.earlier_unsent
-  claim hedger.attempts()
-    == (old hedger).attempts() + result.first_attempts + result.backups - result.earlier_unsent
+  claim result.explains(old hedger, hedger)
 
   start = hedger.budget.paid
   var launches = Launches {}
@@ -81,8 +99,7 @@ pub fn bursts_stay_within_cap(
     invariant hedger.budget.paid >= start
       and hedger.budget.share == before.share
       and hedger.budget.burst == before.burst
-    invariant hedger.backups()
-      == (old hedger).backups() + launches.backups - launches.earlier_unsent
+    invariant launches.explains(old hedger, hedger)
     invariant (launches.backups - launches.earlier_unsent) * cost + hedger.budget.credit
       <= before.credit + launches.first_attempts * earning
 
@@ -91,10 +108,7 @@ pub fn bursts_stay_within_cap(
     invariant launches.backups * cost + hedger.budget.credit
       <= hedger.budget.highest_since(start) + launches.first_attempts * earning
 
-    is_first = is_unstarted(requests, call)
-    unsent = unsent_backup(requests, call)
-    step = make_call(edit hedger, edit requests, call) else continue
-    launches.count(step, is_first, unsent, start)
+    launches.follow(edit hedger, edit requests, call, start)
   }
 
   launches
@@ -109,9 +123,7 @@ pub fn only_own_hedger_pays(
   require hedger.tag != stranger.tag
 
   // No launch gets around the budget of the hedger that opened its request.
-  claim hedger.backups() == (old hedger).backups() + result.backups - result.earlier_unsent
-  claim hedger.attempts()
-    == (old hedger).attempts() + result.first_attempts + result.backups - result.earlier_unsent
+  claim result.explains(old hedger, hedger)
 
   // The stranger doesn't pay for those requests, earn from them or learn from them.
   claim identical(stranger, old stranger)
@@ -120,18 +132,13 @@ pub fn only_own_hedger_pays(
   var requests = List<Request<Int>>(), launches = Launches {}
   for (call, is_misdirected) in calls {
     invariant every request in requests { request.race.hedger == hedger.tag }
-    invariant hedger.backups()
-      == (old hedger).backups() + launches.backups - launches.earlier_unsent
+    invariant launches.explains(old hedger, hedger)
 
-    is_first = is_unstarted(requests, call)
-    unsent = unsent_backup(requests, call)
-    answer = if is_misdirected and call is not :open(_, _) {
-      make_call(edit stranger, edit requests, call)
+    if is_misdirected and call is not :open(_, _) {
+      launches.follow(edit stranger, edit requests, call, start)
     } else {
-      make_call(edit hedger, edit requests, call)
+      launches.follow(edit hedger, edit requests, call, start)
     }
-
-    if answer is some(step) { launches.count(step, is_first, unsent, start) }
   }
 
   launches
