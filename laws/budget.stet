@@ -2,8 +2,10 @@
 // on the hedger's own totals.
 
 import ../core/race { backup_number }
+import ../core/rules
 import ../hedge { Attempt, Delay, Hedger, Request, Share, Steering, Step }
 import ./calls { Call, make_call }
+import ./history { Event, History }
 
 // A Share of 1, in its units.
 const whole = 1_000_000
@@ -142,6 +144,41 @@ pub fn only_own_hedger_pays(
   }
 
   launches
+}
+
+// Just the unsent backups are refunded, and none of them twice.
+pub fn unsent_backups_are_refunded_once(
+  edit hedger: Hedger<Int>,
+  edit others: List<Request<Int>>,
+  alternatives: [Int],
+  deadline: MonotonicTime,
+  events: [Event],
+) -> History {
+  claim succeeds and every attempt: Attempt {
+    result.refunded.has(attempt)
+      == (result.unsent.has(attempt) and result.launched.first() != attempt)
+  }
+
+  claim succeeds and every i in 0..result.refunded.size {
+    every j in 0..i { result.refunded[i] != result.refunded[j] }
+  }
+
+  var request = hedger.open(copy alternatives, deadline), history = History {}
+  for event in events {
+    invariant history.matches(request.race)
+    invariant every i, attempt in history.launched { rules.is_first(attempt) == (i == 0) }
+    invariant every attempt: Attempt {
+      history.refunded.has(attempt) == (history.unsent.has(attempt) and not rules.is_first(attempt))
+    }
+
+    invariant every i in 0..history.refunded.size {
+      every j in 0..i { history.refunded[i] != history.refunded[j] }
+    }
+
+    history.follow(edit hedger, edit request, edit others, event)
+  }
+
+  history
 }
 
 // Polls a request that's under way, and reports any backup that it launches as unsent at once.

@@ -4,6 +4,7 @@ import ../core/rules
 import ../core/sickness
 import ../hedge { Attempt, Delay, Ending, Hedger, Outcome, Request, Share, Steering }
 import ./calls { Call, make_call }
+import ./history { Event, History }
 
 // No two requests of a hedger ever have the same id, whatever is called between their openings.
 pub fn ids_are_never_reused(
@@ -29,38 +30,14 @@ pub fn ids_are_never_reused(
   requests
 }
 
-// A call on one request, or `other`, which is on any of its hedger's other requests.
-pub type Event =
-  | poll(MonotonicTime)
-  | report(Attempt, Outcome, MonotonicTime)
-  | abandon
-  | other(Call)
-
-// What a request's caller was told, and the attempts that it reported until the request settled.
-// `unsent` has those whose first report said so before the deadline, and `refunded` has each whose
-// report gave anything back to the budget.
-pub data History {
-  launched: List<Attempt> = [],
-  reported: List<Attempt> = [],
-  unsent: List<Attempt> = [],
-  refunded: List<Attempt> = [],
-  canceled: List<Attempt> = [],
-  endings: List<Ending> = [],
-}
-
-// A request's whole life, as its caller sees it.
-pub fn one_request(
+// No alternative is tried twice, and every attempt has one. Without steering, none is skipped.
+pub fn alternatives_are_tried_once(
   edit hedger: Hedger<Int>,
   edit others: List<Request<Int>>,
   alternatives: [Int],
   deadline: MonotonicTime,
   events: [Event],
 ) -> History {
-  // The caller never gets two answers, and always gets one if it gives up.
-  claim succeeds and result.endings.size <= 1
-  claim succeeds and if events.any(event => event is :abandon) { result.endings.size == 1 }
-
-  // No alternative is tried twice, and every attempt has one. Without steering, none is skipped.
   claim succeeds and result.launched.size <= alternatives.size
   claim succeeds and every i in 0..result.launched.size {
     result.launched[i].index < alternatives.size
@@ -78,7 +55,84 @@ pub fn one_request(
       result.launched.size == alternatives.size and result.canceled.is_empty()
     }
 
-  // No work is left running afterward, and none is canceled early, twice or once it has ended.
+  var request = hedger.open(copy alternatives, deadline), history = History {}
+  for event in events {
+    invariant history.matches(request.race)
+    invariant every i in 0..history.launched.size {
+      every j in 0..i { history.launched[i].index != history.launched[j].index }
+    }
+
+    invariant if (old hedger).steering is none {
+      request.race.lineup is none and every index: Size {
+        request.race.untried.has(index) == (history.launched.size <= index < alternatives.size)
+      }
+    }
+
+    invariant if (old hedger).steering is none {
+      every i in 0..history.launched.size { history.launched[i].index == i }
+    }
+
+    invariant if request.ending() is some(:failed(:exhausted)) {
+      history.launched.size == alternatives.size and history.canceled.is_empty()
+    }
+
+    // The proof is much slower if it has to find which position comes next.
+    spec next = history.launched.size
+    prove if (old hedger).steering is none and next < alternatives.size {
+      request.race.untried.has(next)
+    }
+
+    history.follow(edit hedger, edit request, edit others, event)
+    prove if (old hedger).steering is none and history.launched.size > next {
+      history.launched[next].index == next
+    }
+  }
+
+  history
+}
+
+// The caller never gets two answers, and always gets one if it gives up.
+pub fn request_ends_once(
+  edit hedger: Hedger<Int>,
+  edit others: List<Request<Int>>,
+  alternatives: [Int],
+  deadline: MonotonicTime,
+  events: [Event],
+) -> History {
+  claim succeeds and result.endings.size <= 1
+  claim succeeds and if events.any(event => event is :abandon) { result.endings.size == 1 }
+
+  // The winner is one of its own attempts, which was sent and is never canceled.
+  claim succeeds
+    and if result.endings.first() is some(:won(winner)) {
+      result.launched.has(winner)
+        and not result.unsent.has(winner)
+        and not result.canceled.has(winner)
+    }
+
+  var request = hedger.open(copy alternatives, deadline), history = History {}
+  for event in events {
+    invariant history.matches(request.race)
+    invariant if request.ending() is some(:won(winner)) {
+      history.launched.has(winner)
+        and history.reported.has(winner)
+        and not history.unsent.has(winner)
+    }
+
+    history.follow(edit hedger, edit request, edit others, event)
+  }
+
+  history
+}
+
+// No work is left running afterward, and none is canceled early, twice or once it has ended.
+pub fn running_attempts_are_canceled_once(
+  edit hedger: Hedger<Int>,
+  edit others: List<Request<Int>>,
+  alternatives: [Int],
+  deadline: MonotonicTime,
+  events: [Event],
+) -> History {
   claim succeeds and every attempt: Attempt {
     result.canceled.has(attempt)
       == (result.endings.size == 1
@@ -90,96 +144,13 @@ pub fn one_request(
     every j in 0..i { result.canceled[i] != result.canceled[j] }
   }
 
-  // The winner is one of its own attempts, and the caller is never told to cancel it.
-  claim succeeds
-    and if result.endings.first() is some(:won(winner)) {
-      result.launched.has(winner) and not result.canceled.has(winner)
-    }
-
-  // An unsent attempt is never canceled, and never wins.
-  claim succeeds and every attempt in result.unsent {
-    not result.canceled.has(attempt) and result.endings.first() != some(Ending.won(attempt))
-  }
-
-  // Just the unsent backups are refunded, and none of them twice.
-  claim succeeds and every attempt: Attempt {
-    result.refunded.has(attempt)
-      == (result.unsent.has(attempt) and result.launched.first() != attempt)
-  }
-
-  claim succeeds and every i in 0..result.refunded.size {
-    every j in 0..i { result.refunded[i] != result.refunded[j] }
-  }
+  claim succeeds and every attempt in result.unsent { not result.canceled.has(attempt) }
 
   var request = hedger.open(copy alternatives, deadline), history = History {}
   for event in events {
-    invariant history.endings.size <= 1 and history.endings.first() == request.ending()
-    invariant history.launched.size == request.race.launched
+    invariant history.matches(request.race)
 
-    invariant every attempt in history.launched { request.race.has_launched(attempt) }
-    invariant every attempt in history.reported { request.race.has_launched(attempt) }
-
-    invariant if (old hedger).steering is none {
-      request.race.lineup is none
-        and (every i in 0..history.launched.size { history.launched[i].index == i })
-        and every index: Size {
-          request.race.untried.has(index) == (history.launched.size <= index < alternatives.size)
-        }
-    }
-
-    invariant if request.ending() is some(:failed(:exhausted)) {
-      history.launched.size == alternatives.size and history.canceled.is_empty()
-    }
-
-    invariant if history.endings.is_empty() { history.canceled.is_empty() }
-    invariant every attempt: Attempt {
-      (request.race.running.has(attempt) or history.canceled.has(attempt))
-        == (history.launched.has(attempt) and not history.reported.has(attempt))
-    }
-
-    invariant every i, attempt in history.launched { rules.is_first(attempt) == (i == 0) }
-    invariant every attempt in history.unsent {
-      history.launched.has(attempt)
-        and history.reported.has(attempt)
-        and request.ending() != some(Ending.won(attempt))
-    }
-
-    invariant every attempt: Attempt {
-      history.refunded.has(attempt) == (history.unsent.has(attempt) and not rules.is_first(attempt))
-    }
-
-    invariant every i in 0..history.refunded.size {
-      every j in 0..i { history.refunded[i] != history.refunded[j] }
-    }
-
-    step = match event {
-      :poll(now) => hedger.poll(edit request, now)
-      :report(attempt, outcome, now) => {
-        is_counted = history.endings.is_empty()
-          and history.launched.has(attempt)
-          and not history.reported.has(attempt)
-          and max(request.race.now, now) < deadline
-        credit = hedger.budget.credit
-        refunds = hedger.budget.refunded
-        answer = hedger.report(edit request, attempt, outcome, now) catch _ { continue }
-        if is_counted and outcome == :unsent { history.unsent.push(attempt) }
-        if hedger.budget.credit > credit or hedger.budget.refunded > refunds {
-          history.refunded.push(attempt)
-        }
-
-        if history.endings.is_empty() { history.reported.push(attempt) }
-        answer
-      }
-      :abandon => request.abandon()
-      :other(call) => {
-        _ = make_call(edit hedger, edit others, call)
-        continue
-      }
-    }
-
-    if step.launch is some(attempt) { history.launched.push(attempt) }
-    history.canceled.extend(step.cancel)
-    if step.next is :settled(ending) { history.endings.push(ending) }
+    history.follow(edit hedger, edit request, edit others, event)
   }
 
   history
