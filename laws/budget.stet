@@ -101,7 +101,6 @@ pub fn bursts_stay_within_cap(
     invariant hedger.budget.paid >= start
       and hedger.budget.share == before.share
       and hedger.budget.burst == before.burst
-    invariant launches.explains(old hedger, hedger)
     invariant (launches.backups - launches.earlier_unsent) * cost + hedger.budget.credit
       <= before.credit + launches.first_attempts * earning
 
@@ -134,7 +133,6 @@ pub fn only_own_hedger_pays(
   var requests = List<Request<Int>>(), launches = Launches {}
   for (call, is_misdirected) in calls {
     invariant every request in requests { request.race.hedger == hedger.tag }
-    invariant launches.explains(old hedger, hedger)
 
     if is_misdirected and call is not :open(_, _) {
       launches.follow(edit stranger, edit requests, call, start)

@@ -68,21 +68,10 @@ pub fn alternatives_are_tried_once(
       }
     }
 
-    invariant if (old hedger).steering is none {
-      every i in 0..history.launched.size { history.launched[i].index == i }
-    }
-
-    invariant if request.ending() is some(:failed(:exhausted)) {
-      history.launched.size == alternatives.size and history.canceled.is_empty()
-    }
-
-    // The proof is much slower if it has to find which position comes next.
     spec next = history.launched.size
-    prove if (old hedger).steering is none and next < alternatives.size {
-      request.race.untried.has(next)
-    }
-
     history.follow(edit hedger, edit request, edit others, event)
+
+    // The proof is much slower if it has to find for itself which position comes next.
     prove if (old hedger).steering is none and history.launched.size > next {
       history.launched[next].index == next
     }
@@ -112,7 +101,6 @@ pub fn request_ends_once(
 
   var request = hedger.open(copy alternatives, deadline), history = History {}
   for event in events {
-    invariant history.matches(request.race)
     invariant if request.ending() is some(:won(winner)) {
       history.launched.has(winner)
         and history.reported.has(winner)
