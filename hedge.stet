@@ -78,9 +78,6 @@ pub unique type Request<T: Owned> {
   // Between calls, a request that's under way always has an attempt running.
   claim if @race.ending is none and @race.launched > 0 { not @race.running.is_empty() }
 
-  // Until it settles, its first attempt is timed for just as long as it's running.
-  claim if @race.ending is none { @race.is_timing_first == rules.is_first_running(@race) }
-
   // It can't be started over, which would settle it twice or try its alternatives again.
   claim every method {
     if (old @race).ending is not none { identical(@race, old @race) }
@@ -238,7 +235,7 @@ fn Hedger.check_owns(self, request: Request<T>) fails WrongHedger {
 
 // A request gives at most one sample, in the step that settles it.
 fn Hedger.learn(edit self, race: Race, step: Step) {
-  if step.next is :settled(_) and race.first_latency() is some(latency) { @pacer.record(latency) }
+  if step.next is :settled(_) and race.first_latency is some(latency) { @pacer.record(latency) }
 }
 
 // Gives up on a request whose answer is no longer wanted. The step cancels its running attempts.

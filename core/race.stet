@@ -80,9 +80,8 @@ pub type Race {
   pub readonly running: List<Attempt> = [],
   pub readonly ending: Ending? = none,
 
-  // Whether the first attempt will give a latency. It's timed from its launch until the request
-  // settles, unless it's withdrawn.
-  pub readonly is_timing_first: Bool = false,
+  // How long the first attempt ran, if it lasted until the request was won or timed out.
+  pub readonly first_latency: Wait? = none,
 
   // The latest time that any call has given.
   pub readonly now: MonotonicTime = MonotonicTime.distant_past(),
@@ -104,13 +103,11 @@ pub type Race {
   claim every i in 0..@running.size {
     every j in 0..i { @running[j].index != @running[i].index }
   }
-  claim every i in 1..@running.size { @running[i].backup > 0 }
   claim if @lineup is some(lineup) {
     lineup.entrants.size == @untried.total
       and every attempt in @running { lineup.entrants[attempt.index].launch is not none }
   }
-  claim if @ending is not none { @running.is_empty() }
-  claim if @is_timing_first { @launched > 0 }
+  claim if @ending is not none { @running.is_empty() } else { @first_latency is none }
   claim if @launched == 0 { @due <= @now } else { @started <= @now and @started < @deadline }
 
 pub fn Race.new(
@@ -135,10 +132,7 @@ pub fn Race.poll(
 ) -> Step {
   if @ending is not none { return Step { next: :already_settled } }
   @now = max(@now, now)
-  if @now >= @deadline {
-    if @lineup is some(lineup) { lineup.judge(edit health, @running, none, @deadline, @now) }
-    return @settle(:timed_out)
-  }
+  if @now >= @deadline { return @finish(edit health, winner: none) }
 
   launch = @launch_if_due(edit budget, edit health, delay)
   if @running.is_empty() {
@@ -166,10 +160,9 @@ pub fn Race.report(
     // judged with the others that are running, though it needs no cancellation.
     is_late = @now >= @deadline
     if is_late or outcome == :succeeded {
-      winner = if is_late { none } else { some(attempt) }
-      if @lineup is some(lineup) { lineup.judge(edit health, @running, winner, @deadline, @now) }
-      @running.remove(position)
-      return @settle(if is_late { :timed_out } else { :won(attempt) })
+      var step = @finish(edit health, winner: if is_late { none } else { some(attempt) })
+      step.cancel.remove(position)
+      return step
     }
 
     @running.remove(position)
@@ -181,7 +174,6 @@ pub fn Race.report(
 
     // There's no reason to wait out the delay for an attempt that won't answer.
     @due = @now
-    if not is_backup(attempt) { @is_timing_first = false }
   }
 
   @poll(edit budget, edit health, delay, now)
@@ -199,15 +191,18 @@ pub fn Race.has_launched(self, attempt: Attempt) -> Bool {
     and not @untried.has(attempt.index)
 }
 
-// Returns how long the first attempt ran, unless it was withdrawn or was never launched.
+// Settles the race as won, or else as timed out. That judges the attempts that are running, and
+// times the first if it's among them.
 //
 // If a backup won or the deadline came, the true latency is longer, but this still ranks the
 // attempt among the slow ones, unless its deadline was shorter than the delay. Timing only the
 // winners would leave those out, and drag the percentile down until healthy requests were hedged. A
 // quick failure would do the same.
-pub fn Race.first_latency(self) -> Wait? {
-  if not @is_timing_first { return none }
-  min(@now, @deadline) - @started
+inline fn Race.finish(edit self, edit health: Health, winner: Attempt?) -> Step {
+  if @lineup is some(lineup) { lineup.judge(edit health, @running, winner, @deadline, @now) }
+  step = @settle(if winner is some(attempt) { :won(attempt) } else { :timed_out })
+  if not step.cancel.all(is_backup) { @first_latency = min(@now, @deadline) - @started }
+  step
 }
 
 fn Race.launch_if_due(
@@ -224,7 +219,6 @@ fn Race.launch_if_due(
   index = @untried.choose(position => @lineup?.is_resting(health, position, @now) else false)
   if @launched == 0 {
     budget.count_first_attempt()
-    @is_timing_first = true
     @started = @now
   }
 
