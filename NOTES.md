@@ -20,29 +20,28 @@ None.
 14. The demo's figures count just the calls that its replicas receive, whenever a read is canceled or kept waiting.
 
 ## Other rules
-- A call launches at most one attempt, and the delay runs from the last launch. So a late call doesn't set off several backups at once.
-- A backup that the budget refused stays due, and any later call may launch it. The hedger asks to be called when the request is twice as old, and at least 1 ms later.
+### Calls
+- A call launches at most one attempt, so a late call doesn't set off several backups at once.
 - A time that's earlier than one already given for the same request counts as that later time.
-- A request that's past its deadline at its first call launches nothing and earns no allowance. Otherwise, one with no alternatives ends as `exhausted`.
-- A failure or an unsent attempt makes the next backup due at once, even if other attempts are still running.
-- Only an attempt's first report counts, so one that has failed can't go on to win.
-- An attempt that reports at or after the deadline has ended, so it isn't canceled. Whatever it reports, it counts as having timed out.
-- An adaptive delay is read when an attempt is launched. A later change to it doesn't move a backup that's already scheduled.
+- A request whose first call is at or after its deadline times out, launches nothing and earns no allowance. Otherwise, one with no alternatives ends as `exhausted`.
+- Only an attempt's first report counts, so one that has failed can't go on to win. One that's been canceled can't be taken back as unsent.
+- An attempt that reports at or after the deadline has ended, so it isn't canceled. Whatever it reports, it counts as having run until the deadline and timed out.
+- An adaptive delay is read when an attempt is launched. A later change moves neither that attempt's backup nor its strike.
+- `min_delay` is at most `max_delay`, `strike_limit` is at least 1, and `rest` is longer than zero. A setting that's out of range is refused when the program is built, or else by a panic where it's made.
+
+### The budget
+- A backup that the budget refused stays due, and any later call may launch it. The hedger asks to be called when the request is twice as old, and at least 1 ms later.
+- A refund comes before the same call decides on a replacement, and any request may use it.
+- A refund is exact for the latest `burst` + 4,096 backups launched, counting any that were unsent. An older one may get back less, and never more, since rule 13 forbids remembering them all. The owner has accepted this.
+
+### Steering
 - A step's results are taken in launch order. So if a request has one name twice, the first attempt's strike can make it sick before the second's win is looked at, and that win then doesn't count.
 - A failure's strike is counted before the same call chooses its replacement.
 - A name that falls sick rests from that call's time as its request counts time, even if that's past the deadline.
 - A rest is over at exactly its end, by the time of the request that's choosing.
+- A trial's new rest stands even if the trial is unsent. Neither a strike nor a launch during a rest moves it.
 - Names are compared and sorted byte by byte, and are read once, when the request is opened.
-- In the demo, only a read's own timeout, its caller or another attempt's win ends a stalled attempt.
 
-The owner has accepted these limits:
-- A request can fail as `over_budget` with alternatives untried, since replacing a failure takes allowance.
-- A refund is exact for the latest `burst` + 4,096 backups launched, at least. An older one may get back less, and never more, since rule 13 forbids remembering them all.
-- A hedger that replaces another can't finish its requests.
-- A first attempt that a short deadline cuts off counts for as long as it ran, so it passes for a quick one and can lower an adaptive delay.
-- A slow first attempt gives no latency if it's abandoned or fails before the deadline, which can lower the delay too.
-- An unsent backup may get nothing back if the budget has refilled meanwhile, and its request can then fail as `over_budget`.
-- One pause in the caller can make a healthy replica sick, and the wins of attempts that were already under way don't make it well.
-- A pattern for an `Attempt` needs `..`, because of a field that users can't read.
-- A share can't be made from a float or from text, except through JSON. `Share.units` takes millionths.
-- Each hedger draws one random number, so a program has to grant `may use Random.bytes`.
+### The demo
+- Only a read's own timeout, its caller or another attempt's win ends a stalled attempt.
+- A call that's lost or canceled on its way to a replica still counts as sent.

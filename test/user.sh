@@ -55,7 +55,7 @@ refused() {
   fi
 }
 
-write_program ''
+write_program 'hedge.Attempt { index, .. } = attempt; _ = hedge.Share.units(index)'
 stet check > /dev/null
 
 refused unmet-trait 'var twin = copy request; _ = twin.abandon()'
@@ -65,6 +65,7 @@ refused private-field '_ = request.race.abandon()'
 refused private-field 'hedger.budget.count_first_attempt()'
 refused private-field 'hedger.health.win("east", 0)'
 refused private-field '_ = hedge.Attempt { ..attempt, index: 1 }'
+refused private-field 'hedge.Attempt { hedger: _, request: _, index: _, backup: _ } = attempt'
 refused literal-range '_ = hedge.Hedger<Int>(:fixed(20ms), share: 1, burst: 10)'
 refused literal-range '_ = hedge.Adaptive { percentile: 100, min_delay: -1ms, max_delay: 50ms }'
 refused literal-range '_ = hedge.Adaptive { percentile: 100, min_delay: 51ms, max_delay: 50ms }'
