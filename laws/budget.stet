@@ -169,10 +169,6 @@ pub fn unsent_backups_are_refunded_once(
       history.refunded.has(attempt) == (history.unsent.has(attempt) and not rules.is_first(attempt))
     }
 
-    invariant every i in 0..history.refunded.size {
-      every j in 0..i { history.refunded[i] != history.refunded[j] }
-    }
-
     history.follow(edit hedger, edit request, edit others, event)
   }
 

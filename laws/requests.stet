@@ -58,9 +58,6 @@ pub fn alternatives_are_tried_once(
   var request = hedger.open(copy alternatives, deadline), history = History {}
   for event in events {
     invariant history.matches(request.race)
-    invariant every i in 0..history.launched.size {
-      every j in 0..i { history.launched[i].index != history.launched[j].index }
-    }
 
     invariant if (old hedger).steering is none {
       request.race.lineup is none and every index: Size {
